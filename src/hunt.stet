@@ -1,0 +1,58 @@
+// All that the parents have said about a hunt.
+import ./grounds { Grounds, PlaceId, Seconds }
+
+// A higher level is harder to read. The scale is the parents' own.
+pub type Level = Size
+
+pub table Pace | percent_of_time: Int {
+  slow         | 150
+  normal       | 100
+  fast         | 75
+}
+
+pub data Team {
+  name: Text,
+  level: Level,
+  pace: Pace,
+  clue_time: Seconds,  // to find an envelope, read the riddle and solve it
+}
+
+pub data Riddle { level: Level, lines: List<Text> }
+
+pub data Place {
+  name: Text,
+  hiding_spot: Text? = none,
+  riddles: List<Riddle> = [],  // Their answer is this place.
+}
+
+pub data Hunt {
+  title: Text,
+  teams: List<Team>,
+  places: List<Place>,
+  grounds: Grounds,
+  start: PlaceId,
+  cake: PlaceId,
+  length: Seconds,         // how long the teams should be busy
+  finish_within: Seconds,  // the most from the first finish to the last
+  gap: Seconds,            // the least from one team leaving a stop to the next arriving
+}
+
+// The level of the hardest riddle here that the team can read, or none if it can't read any.
+pub fn Place.best_level(self, team: Team) -> Level? {
+  @riddles.map(riddle => riddle.level).filter(level => level <= team.level).max()
+}
+
+// The places that the team could be sent to before the cake.
+pub fn Hunt.possible_stops(self, team: Team) -> List<PlaceId> {
+  var stops = List<PlaceId>()
+  for id, place in @places {
+    if id == @start or id == @cake or @grounds.seen_from(@cake).has(id) { continue }
+    if place.best_level(team) is not none { stops.push(id) }
+  }
+
+  stops
+}
+
+pub fn Hunt.walking_time(self, team: Team, from: PlaceId, to: PlaceId) -> Int {
+  (@grounds.seconds(from, to) * team.pace.percent_of_time).ceil_div(100)
+}
