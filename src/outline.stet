@@ -1,0 +1,73 @@
+// Splits a hunt file into sections of `key: value` lines, without knowing what they mean.
+import unicode
+
+// Something wrong in the file. `line` is none if it's about the file as a whole.
+pub data Mistake { line: Int?, message: Text }
+
+// `key` is as it was typed, and `word` is the same in lower case.
+pub data Entry { line: Int, key: Text, word: Text, value: Text }
+
+pub data Section { heading: Entry, entries: List<Entry> = [] }
+
+pub data Outline { top: List<Entry> = [], teams: List<Section> = [], places: List<Section> = [] }
+
+pub fn Entry.mistake(self, message: Str) -> Mistake { Mistake { line: @line, message } }
+
+fn squeeze_spaces(text: Str) -> Text { unicode.words(text).join(" ") }
+
+fn read_entry(line: Int, text: Str) -> Entry {
+  if text.char_list().any(c => c.is_unsafe_to_print()) {
+    fail Mistake { line, message: "this line has a control character, which can't be printed" }
+  }
+
+  (before, some(after)) = text.cut(':')
+    else fail Mistake { line, message: `expected a colon, as in "place: Swing"` }
+
+  key = before.trim()
+  entry = Entry { line, key, word: key.lower_ascii(), value: after.trim() }
+  if entry.value.is_empty() { fail entry.mistake("there's nothing after the colon") }
+
+  entry
+}
+
+pub fn read(file: Str) -> Outline {
+  var top = List<Entry>(), sections = List<Section>()
+  for index, line in file.lines() {
+    text = squeeze_spaces(line)
+    if text.is_empty() or text.starts_with("#") { continue }
+
+    entry = read_entry(index + 1, text)
+    if entry.word == "team" or entry.word == "place" {
+      sections.push(Section { heading: entry })
+    } else if sections.is_empty() {
+      top.push(entry)
+    } else {
+      sections[sections.size - 1].entries.push(entry)
+    }
+  }
+
+  Outline {
+    top,
+    teams: sections.filter(section => section.heading.word == "team"),
+    places: sections.filter(section => section.heading.word == "place"),
+  }
+}
+
+// Finds a setting that may be given at most once.
+pub fn single(entries: [Entry], word: Str) -> Entry? {
+  found = entries.filter(entry => entry.word == word)
+  if found.size > 1 {
+    fail found[1].mistake("\"{word}\" is already on line {found[0].line}")
+  }
+
+  found.first()
+}
+
+// A misspelled key is refused, so that nothing the parents wrote is silently ignored.
+pub fn allow_only(entries: [Entry], words: [Str], part: Str) {
+  for entry in entries {
+    if not words.has(entry.word) {
+      fail entry.mistake("\"{entry.key}\" isn't known here. {part} can have: {words.join(", ")}")
+    }
+  }
+}
