@@ -1,0 +1,172 @@
+// Reads the file in which parents describe a hunt. README.md gives its format.
+import unicode
+import ./grounds { Grounds, PlaceId, Seconds, Walk }
+import ./hunt { Hunt, Level, Pace, Place, Riddle, Team }
+import ./outline { Entry, Mistake, Section, allow_only, single }
+import ./times
+
+const top_keys: List<Text> = [
+  "title", "start", "cake", "length", "clue time", "finish within", "gap",
+]
+
+fn missing(message: Str) -> Mistake { Mistake { line: none, message } }
+
+fn read_time(entry: Entry) -> Seconds {
+  if times.parse(entry.value) is some(seconds) and seconds > 0 { return seconds }
+
+  fail entry.mistake("expected a time such as 40s, 2m or 1m30s, from a second to a day")
+}
+
+fn time_or(entries: [Entry], word: Str, usual: Seconds) -> Seconds {
+  read_time(single(entries, word) else return usual)
+}
+
+fn read_level(entry: Entry, text: Str) -> Level {
+  if text.to_int() is some(number) and Level.of(number) is some(level) { return level }
+
+  fail entry.mistake("a reading level is a whole number, from 0 up")
+}
+
+// The position of each team or place, by its name.
+type Names { positions: Map<Text, Size> }
+
+fn Names.new(sections: [Section]) -> Names {
+  var positions = Map<Text, Size>()
+  for position, section in sections {
+    heading = section.heading
+    key = unicode.name_key(heading.value)
+    if positions.get(key) is some(earlier) {
+      line = sections[earlier].heading.line
+      fail heading.mistake("there's already a {heading.word} with this name, on line {line}")
+    }
+
+    positions[key] = position
+  }
+
+  Names { positions }
+}
+
+fn Names.place(self, entry: Entry, name: Str) -> PlaceId {
+  @positions.get(unicode.name_key(name))
+    else fail entry.mistake("there's no place called \"{name.trim()}\"")
+}
+
+fn read_team(section: Section, usual_clue_time: Seconds) -> Team {
+  entries = section.entries
+  allow_only(entries, ["reading level", "pace", "clue time"], "A team")
+
+  level = single(entries, "reading level")
+    else fail section.heading.mistake(`this team needs a line such as "reading level: 2"`)
+
+  var pace = Pace.normal
+  if single(entries, "pace") is some(entry) {
+    pace = Pace.from_name(entry.value.lower_ascii())
+      else fail entry.mistake("a pace is slow, normal or fast")
+  }
+
+  Team {
+    name: section.heading.value,
+    level: read_level(level, level.value),
+    pace,
+    clue_time: time_or(entries, "clue time", usual_clue_time),
+  }
+}
+
+// What the places' sections have said so far.
+type Survey {
+  names: Names,
+  places: List<Place> = [],
+  walks: Map<(PlaceId, PlaceId), Walk> = Map(),
+  sight_lines: List<(PlaceId, PlaceId)> = [],
+  answers: Map<Text, PlaceId> = Map(),  // by each riddle's wording
+}
+
+fn Survey.other_place(self, here: PlaceId, entry: Entry, name: Str) -> PlaceId {
+  other = @names.place(entry, name)
+  if other == here {
+    fail entry.mistake("this should name another place, and not this one")
+  }
+
+  other
+}
+
+fn Survey.add_walk(edit self, from: PlaceId, entry: Entry, name: Str) {
+  to = @other_place(from, entry, name)
+  walk = Walk { from, to, seconds: read_time(entry) }
+  known = @walks.get_or_insert((min(from, to), max(from, to)), walk).seconds
+  if known != walk.seconds {
+    fail entry.mistake("this walk is already given as {known}s, and it's the same both ways")
+  }
+}
+
+fn Survey.read_riddle(edit self, here: PlaceId, entry: Entry, level: Str) -> Riddle {
+  lines = entry.value.split_text(" / ").map(line => "{line}")
+  answer = @answers.get_or_insert(unicode.name_key(lines.join(" ")), here)
+  if answer != here {
+    fail entry.mistake("{@places[answer].name} has this riddle too, so it would lead two ways")
+  }
+
+  Riddle { level: read_level(entry, level), lines }
+}
+
+fn Survey.add_place(edit self, section: Section) {
+  here = @places.size
+  var place = Place { name: section.heading.value }
+  if place.name.has(',') or place.name.has(':') {
+    fail section.heading.mistake("a place's name can't have a comma or a colon")
+  }
+
+  for entry in section.entries {
+    if entry.word.starts_with("walk to ") {
+      @add_walk(here, entry, entry.key["walk to ".size..])
+    } else if entry.word.strip_prefix("riddle ") is some(level) {
+      place.riddles.push(@read_riddle(here, entry, level))
+    } else if entry.word == "sees" {
+      for name in entry.value.split(',') {
+        @sight_lines.push((here, @other_place(here, entry, name)))
+      }
+    } else if entry.word != "hide" {
+      known = "hide, sees, walk to PLACE, riddle LEVEL"
+      fail entry.mistake("\"{entry.key}\" isn't known here. A place can have: {known}")
+    }
+  }
+
+  place.hiding_spot = single(section.entries, "hide")?.value
+  @places.push(place)
+}
+
+pub fn read(text: Str) -> Hunt {
+  file = outline.read(text)
+  allow_only(file.top, top_keys.map(key => key[..]), "The top of the file")
+
+  var survey = Survey { names: Names(file.places) }
+  for section in file.places { survey.add_place(section) }
+
+  start_entry = single(file.top, "start") else fail missing(`the top needs a "start: PLACE" line`)
+  cake_entry = single(file.top, "cake") else fail missing(`the top needs a "cake: PLACE" line`)
+  start = survey.names.place(start_entry, start_entry.value)
+  cake = survey.names.place(cake_entry, cake_entry.value)
+  if cake == start {
+    fail cake_entry.mistake("the cake can't be where the teams start")
+  }
+
+  if file.teams.is_empty() { fail missing(`there's no "team: NAME" line`) }
+  _ = Names(file.teams)  // This refuses two teams with one name.
+  clue_time = time_or(file.top, "clue time", 120)
+
+  grounds = Grounds(survey.places.size, start, survey.walks.values(), survey.sight_lines) catch e {
+    fail file.places[e.place].heading.mistake(`no "walk to" lines join this place to the start`)
+  }
+
+  Hunt {
+    title: single(file.top, "title")?.value else "Treasure hunt",
+    teams: file.teams.map(section => read_team(section, clue_time)),
+    places: survey.places,
+    grounds,
+    start,
+    cake,
+    length: time_or(file.top, "length", 1800),
+    finish_within: time_or(file.top, "finish within", 120),
+    gap: time_or(file.top, "gap", 30),
+  }
+}

@@ -1,0 +1,89 @@
+const small = """
+  start: Door
+  cake: table
+  team: Red
+  reading level: 1
+  place: Door
+  walk to Swing: 20s
+  place: Swing
+  riddle 1: Up I go, / down I go
+  place: Table
+  walk to swing: 1m
+  riddle 0: Four legs
+  """
+
+// The mistake that's reported, with its line, or 0 if it has none.
+fn refusal(text: Str) -> Text {
+  _ = read(text) catch e { return "{e.line else 0}: {e.message}" }
+  "accepted"
+}
+
+test "a small file is read, with the usual settings" {
+  hunt = read(small)
+  expect (hunt.title, hunt.start, hunt.cake) == ("Treasure hunt", 0, 2)
+  expect (hunt.length, hunt.finish_within, hunt.gap) == (1800, 120, 30)
+  expect hunt.teams == [Team { name: "Red", level: 1, pace: :normal, clue_time: 120 }]
+  expect hunt.places[1]
+    == Place { name: "Swing", riddles: [Riddle { level: 1, lines: ["Up I go,", "down I go"] }] }
+  expect hunt.grounds.seconds(2, 0) == 80
+}
+
+test "every setting can be given" {
+  top = "title: Party\nlength: 10m\nclue time: 1m\nfinish within: 45s\ngap: 5s\n"
+  rest =
+    "\nhide: under it\nsees: door, Swing\nteam: Blue\nreading level: 3\npace: Slow\nclue time: 3m"
+  hunt = read(top + small + rest)
+  expect (hunt.title, hunt.length, hunt.finish_within, hunt.gap) == ("Party", 600, 45, 5)
+  expect hunt.teams[0].clue_time == 60
+  expect hunt.teams[1] == Team { name: "Blue", level: 3, pace: :slow, clue_time: 180 }
+  expect hunt.places[2].hiding_spot == "under it"
+  expect hunt.grounds.seen_from(2) == [0, 1]
+}
+
+test "one riddle can't have two answers" {
+  expect refusal(small + "\nriddle 2: UP I GO,  down I go")
+    == "12: Swing has this riddle too, so it would lead two ways"
+  expect refusal(small + "\nriddle 2: Four legs") == "accepted"
+}
+
+test "a walk can be given from both ends, if they agree" {
+  expect refusal(small.replace("place: Table", "walk to Door: 20s\nplace: Table")) == "accepted"
+  expect refusal(small + "\nwalk to Swing: 59s")
+    == "12: this walk is already given as 60s, and it's the same both ways"
+}
+
+test "mistakes in a place" {
+  expect refusal(small + "\nsees: Door, Pond") == `12: there's no place called "Pond"`
+  expect refusal(small + "\nsees: Table") == "12: this should name another place, and not this one"
+  expect refusal(small + "\nwalk to Door: " + each("0s", "30", "25h"))
+    == "12: expected a time such as 40s, 2m or 1m30s, from a second to a day"
+  expect refusal(small + "\nriddle -1: A") == "12: a reading level is a whole number, from 0 up"
+  expect refusal(small + "\nriddle: A")
+    == `12: "riddle" isn't known here. A place can have: hide, sees, walk to PLACE, riddle LEVEL`
+  expect refusal(small + "\nplace: SWING")
+    == "12: there's already a place with this name, on line 7"
+  expect refusal(small + "\nplace: A, B") == "12: a place's name can't have a comma or a colon"
+  expect refusal(small + "\nplace: Pond") == `12: no "walk to" lines join this place to the start`
+}
+
+test "mistakes in a team" {
+  expect refusal(small + "\nteam: red") == "12: there's already a team with this name, on line 3"
+  expect refusal(small + "\nteam: Blue") == `12: this team needs a line such as "reading level: 2"`
+  expect refusal(small + "\nteam: Blue\nreading level: 1\npace: brisk")
+    == "14: a pace is slow, normal or fast"
+  expect refusal(small.replace("team: Red\nreading level: 1", ""))
+    == `0: there's no "team: NAME" line`
+}
+
+test "mistakes at the top" {
+  expect refusal("") == `0: the top needs a "start: PLACE" line`
+  expect refusal(small.replace("cake: table", "")) == `0: the top needs a "cake: PLACE" line`
+  expect refusal(small.replace("cake: table", "cake: Door"))
+    == "2: the cake can't be where the teams start"
+  expect refusal("minutes: 30\n" + small).starts_with(`1: "minutes" isn't known here`)
+}
+
+test "a damaged file is read or refused, and never crashes" (position: u16, size: u8, patch: Text) {
+  at = Int(position) % small.size
+  _ = refusal(small[..at] + patch + small[min(at + size, small.size)..])
+}
