@@ -21,6 +21,8 @@ pub fn Grounds.new(
   walks: [Walk],
   sight_lines: [(PlaceId, PlaceId)],
 ) -> Grounds {
+  require start < place_count
+
   edges = walks.map(walk => (Int(walk.from), Int(walk.to)))
   network = graph.Network.undirected(place_count, edges) else panic("a walk joins known places")
   costs = walks.map(walk => u32(walk.seconds))

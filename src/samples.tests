@@ -1,0 +1,59 @@
+// Hunts that several modules' tests use.
+import ./hunt { Hunt }
+import ./hunt_file
+
+pub const door = 0
+pub const swing = 1
+pub const shed = 2
+pub const pond = 3
+pub const window = 4
+pub const cellar = 5
+pub const cake = 6
+
+// The door, swing, shed and pond are in a ring, 10 seconds apart. The window is in sight of the
+// cake, and the cellar is behind it.
+pub const yard_file = """
+  title: Yard
+  start: Door
+  cake: Cake
+  length: 4m
+  clue time: 1m
+  finish within: 1m
+  gap: 10s
+
+  team: Red
+    reading level: 1
+  team: Blue
+    reading level: 2
+
+  place: Door
+    walk to Swing: 10s
+    riddle 1: Knock on me
+  place: Swing
+    hide: under the seat
+    walk to Shed: 10s
+    riddle 1: Up I go, / down I go
+    riddle 2: I soar, but I'm in chains
+    riddle 3: A pendulum for passengers
+  place: Shed
+    walk to Pond: 10s
+    sees: Pond
+    riddle 1: Tools live in me
+    riddle 1: A hut for a rake
+  place: Pond
+    walk to Door: 10s
+    riddle 2: Frogs call me home
+  place: Window
+    walk to Pond: 10s
+    sees: Cake
+    riddle 1: Look out of me
+  place: Cellar
+    walk to Cake: 10s
+    riddle 1: Down in the dark
+  place: Cake
+    walk to Window: 10s
+    walk to Swing: 20s
+    riddle 1: Blow and wish
+  """
+
+pub fn yard() -> Hunt { hunt_file.read(yard_file) }

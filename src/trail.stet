@@ -1,0 +1,80 @@
+// Turns a team's list of stops into its clues and its timetable.
+import ./grounds { PlaceId }
+import ./hunt { Hunt, Riddle, Team }
+
+// The team finds `riddle` at `from`, and gets to its answer `arrives` seconds into the hunt.
+pub data Leg { from: PlaceId, to: PlaceId, riddle: Riddle, arrives: Int }
+
+pub data Trail { team: Team, legs: List<Leg> } where legs.size > 0
+
+pub fn Trail.finish(self) -> Int { @legs[@legs.size - 1].arrives }
+
+// The legs that end at a stop, which are all but the one to the cake.
+pub fn Trail.legs_to_stops(self) -> [Leg] { @legs[..@legs.size - 1] }
+
+// The first clue is at the start, each of the others is where the one before it leads, and the last
+// leads to the cake.
+pub spec fn is_unbroken(hunt: Hunt, legs: [Leg]) -> Bool {
+  legs.size > 0
+    and legs[0].from == hunt.start
+    and legs[legs.size - 1].to == hunt.cake
+    and every i in 1..legs.size { legs[i].from == legs[i - 1].to }
+}
+
+// The riddle is one that the parents wrote about the next stop, and the team can read it.
+pub spec fn has_right_riddle(hunt: Hunt, team: Team, leg: Leg) -> Bool {
+  leg.to < hunt.places.size
+    and hunt.places[leg.to].riddles.has(leg.riddle)
+    and leg.riddle.level <= team.level
+}
+
+// Each leg takes the team's time for a clue, and then its time for the walk.
+pub spec fn is_timed(hunt: Hunt, team: Team, legs: [Leg]) -> Bool {
+  every i, leg in legs {
+    leg.arrives
+      == (if i == 0 { 0 } else { legs[i - 1].arrives })
+        + team.clue_time
+        + hunt.walking_time(team, leg.from, leg.to)
+  }
+}
+
+// Picks the hardest riddle that the team can read. Of those, it picks the one that other teams have
+// been given least, so that overhearing them is less help.
+fn pick_riddle(riddles: [Riddle], team: Team, given: [Riddle]) -> Riddle? {
+  claim (result is none) == riddles.all(riddle => riddle.level > team.level)
+  claim if result is some(picked) { riddles.has(picked) and picked.level <= team.level }
+  claim if result is some(picked) {
+    every riddle in riddles { riddle.level <= picked.level or riddle.level > team.level }
+  }
+
+  readable = riddles.filter(riddle => riddle.level <= team.level)
+  readable.min_by(riddle => (-riddle.level, given.count(other => other == riddle)))
+}
+
+// Returns none if the team can't read any riddle about one of the stops, or about the cake. `given`
+// has the riddles of the teams so far.
+pub fn lay(hunt: Hunt, team: Team, stops: [PlaceId], given: [Riddle]) -> Trail? {
+  claim if result is some(trail) {
+    trail.team == team
+      and is_unbroken(hunt, trail.legs)
+      and is_timed(hunt, team, trail.legs)
+      and every leg in trail.legs { has_right_riddle(hunt, team, leg) }
+  }
+
+  var legs = List<Leg>(), from = hunt.start, clock = 0
+  places = stops + [hunt.cake]
+  for at, to in places {
+    invariant legs.size == at
+    invariant from == if at == 0 { hunt.start } else { places[at - 1] }
+    invariant at == 0 or (legs[0].from == hunt.start and legs[at - 1].to == from)
+    invariant every i in 1..at { legs[i].from == legs[i - 1].to }
+    invariant every leg in legs { has_right_riddle(hunt, team, leg) }
+
+    riddle = try pick_riddle(hunt.places[to].riddles, team, given)
+    clock += team.clue_time + hunt.walking_time(team, from, to)
+    legs.push(Leg { from, to, riddle, arrives: clock })
+    from = to
+  }
+
+  Trail { team, legs }
+}
