@@ -5,7 +5,7 @@ import graph
 pub type PlaceId = Size
 
 // A time that a parent gives. No part of a party lasts more than a day.
-pub type Seconds = Int where 0 <= it <= 86_400
+pub type Seconds = Int where 1 <= it <= 86_400
 
 // A direct way between two places, which takes as long in both directions.
 pub data Walk { from: PlaceId, to: PlaceId, seconds: Seconds }

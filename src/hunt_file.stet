@@ -12,9 +12,8 @@ const top_keys: List<Text> = [
 fn missing(message: Str) -> Mistake { Mistake { line: none, message } }
 
 fn read_time(entry: Entry) -> Seconds {
-  if times.parse(entry.value) is some(seconds) and seconds > 0 { return seconds }
-
-  fail entry.mistake("expected a time such as 40s, 2m or 1m30s, from a second to a day")
+  times.parse(entry.value)
+    else fail entry.mistake("expected a time such as 40s, 2m or 1m30s, from a second to a day")
 }
 
 fn time_or(entries: [Entry], word: Str, usual: Seconds) -> Seconds {

@@ -15,16 +15,16 @@ const letters = ascii_set_where(c => c is 'a'..='z')
 // mean either seconds or minutes.
 pub fn parse(text: Str) -> Seconds? {
   lowered = text.lower_ascii()
-  var rest: Str = lowered.trim(), total: Seconds = 0
+  var rest: Str = lowered.trim(), total = 0
   loop {
     number_end = rest.skip(0, digits)
-    number = try Seconds.of(try rest[..number_end].to_int())
+    number = try rest[..number_end].to_int()
     rest = rest[number_end..].trim_start()
 
     unit_end = rest.skip(0, letters)
-    total = try Seconds.of(total + number * try unit_seconds(rest[..unit_end]))
+    total = try total.checked_add(try number.checked_mul(try unit_seconds(rest[..unit_end])))
     rest = rest[unit_end..].trim_start()
-    if rest.is_empty() { return total }
+    if rest.is_empty() { return Seconds.of(total) }
   }
 }
 

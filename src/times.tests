@@ -1,6 +1,6 @@
 test "times can be written in several ways" {
   expect parse("40s") == 40
-  expect parse("0s") == 0
+  expect parse("2m 0s") == 120
   expect parse("1m30s") == 90
   expect parse("1 min 30 sec") == 90
   expect parse("30 Minutes") == 1800
@@ -8,9 +8,10 @@ test "times can be written in several ways" {
 }
 
 test "unclear and impossible times are refused" {
-  text = each("", "30", "1:30", "1m30", "m", "-5s", "1.5m", "5 days", "24h 1s", "５s", "5é")
+  text = each("", "0s", "30", "1:30", "1m30", "m", "-5s", "1.5m", "5 days", "24h 1s", "５s", "5é")
   expect parse(text) is none
   expect parse("99999999999999999999h") is none
+  expect parse("9223372036854775807h") is none
 }
 
 test "any time reads back" (seconds: Seconds) {

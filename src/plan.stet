@@ -1,0 +1,111 @@
+// A set of trails that keeps every rule. Only a Plan is ever printed, and only `make` builds one,
+// so a slip in the search can't reach the party.
+import ./grounds { PlaceId }
+import ./hunt { Hunt, Riddle }
+import ./trail { Leg, Trail, has_right_riddle, is_timed, is_unbroken }
+
+pub type BrokenRule = no_riddle | repeats_place | spoils_cake | shares_stop | uneven
+
+pub type Plan { pub readonly hunt: Hunt, pub readonly trails: List<Trail> }
+  // Every team has one trail.
+  claim @trails.size == @hunt.teams.size
+    and every i, each in @trails { each.team == @hunt.teams[i] }
+
+  // Each clue leads to the team's next stop, and the team can read it.
+  claim every each in @trails { is_unbroken(@hunt, each.legs) }
+  claim every each in @trails {
+    every leg in each.legs { has_right_riddle(@hunt, each.team, leg) }
+  }
+
+  // No trail visits a place twice, or gives the cake away early.
+  claim every each in @trails { never_returns(@hunt, each.legs) }
+  claim every each in @trails { keeps_cake_secret(@hunt, each) }
+
+  // At the expected pace, no two teams share a stop, and all finish at about the same time.
+  claim every each in @trails { is_timed(@hunt, each.team, each.legs) }
+  claim every j, other in @trails {
+    every i in 0..j { stay_apart(@hunt, @trails[i], other) }
+  }
+  claim every one in @trails {
+    every other in @trails { one.finish() - other.finish() <= @hunt.finish_within }
+  }
+
+spec fn never_returns(hunt: Hunt, legs: [Leg]) -> Bool {
+  every i, leg in legs {
+    leg.to != hunt.start and every j in 0..i { legs[j].to != leg.to }
+  }
+}
+
+// On the way to a stop, going by the cake would be slower, and the cake can't be seen from the
+// stop.
+spec fn keeps_cake_secret(hunt: Hunt, trail: Trail) -> Bool {
+  every leg in trail.legs[..trail.legs.size - 1] {
+    leg.to != hunt.cake
+      and not hunt.grounds.seen_from(hunt.cake).has(leg.to)
+      and hunt.grounds.seconds(leg.from, hunt.cake) + hunt.grounds.seconds(hunt.cake, leg.to)
+        > hunt.grounds.seconds(leg.from, leg.to)
+  }
+}
+
+// Wherever both teams stop, one has been gone for the whole gap when the other arrives.
+spec fn stay_apart(hunt: Hunt, one: Trail, other: Trail) -> Bool {
+  every a in one.legs {
+    every b in other.legs {
+      if a.to == b.to and a.to != hunt.cake {
+        a.arrives + one.team.clue_time + hunt.gap <= b.arrives
+          or b.arrives + other.team.clue_time + hunt.gap <= a.arrives
+      }
+    }
+  }
+}
+
+fn has_repeat(hunt: Hunt, legs: [Leg]) -> Bool {
+  claim result == not never_returns(hunt, legs)
+
+  for i, leg in legs {
+    if leg.to == hunt.start or legs[..i].any(earlier => earlier.to == leg.to) { return true }
+  }
+
+  false
+}
+
+fn spoils_cake(hunt: Hunt, trail: Trail) -> Bool {
+  claim result == not keeps_cake_secret(hunt, trail)
+
+  trail.legs_to_stops().any(leg => {
+    leg.to == hunt.cake
+      or hunt.grounds.seen_from(hunt.cake).has(leg.to)
+      or hunt.grounds.passes(leg.from, leg.to, via: hunt.cake)
+  })
+}
+
+fn share_a_stop(hunt: Hunt, one: Trail, other: Trail) -> Bool {
+  claim result == not stay_apart(hunt, one, other)
+
+  one.legs.any(a => other.legs.any(b => {
+    later_arrival = max(a.arrives, b.arrives)
+    first_departure = min(a.arrives + one.team.clue_time, b.arrives + other.team.clue_time)
+    a.to == b.to and a.to != hunt.cake and later_arrival < first_departure + hunt.gap
+  }))
+}
+
+// `stops` has a list of stops for each team.
+pub fn make(hunt: Hunt, stops: [List<PlaceId>]) -> Plan {
+  require stops.size == hunt.teams.size
+
+  var trails = List<Trail>(), given = List<Riddle>()
+  for index, team in hunt.teams {
+    laid = trail.lay(hunt, team, stops[index], given) else fail BrokenRule.no_riddle
+    if has_repeat(hunt, laid.legs) { fail BrokenRule.repeats_place }
+    if spoils_cake(hunt, laid) { fail BrokenRule.spoils_cake }
+    if trails.any(other => share_a_stop(hunt, other, laid)) { fail BrokenRule.shares_stop }
+    if trails.any(other => (other.finish() - laid.finish()).abs() > hunt.finish_within) {
+      fail BrokenRule.uneven
+    }
+
+    given += laid.legs.map(leg => leg.riddle)
+    trails.push(laid)
+  }
+
+  Plan { hunt, trails }
+}

@@ -1,0 +1,44 @@
+import ./hunt_file
+import ./samples { cake, cellar, door, pond, shed, swing, window, yard, yard_file }
+
+fn yard_with(old_line: Str, new_line: Str) -> Hunt {
+  hunt_file.read(yard_file.replace(old_line, new_line))
+}
+
+test "trails that keep every rule make a plan" {
+  plan = make(yard(), [[swing, shed], [pond, swing]])
+  expect plan.trails.map(each => each.finish()) == [230, 230]
+}
+
+test "two teams get different riddles about one place, if there's a choice" {
+  plan = make(yard_with("walk to Shed: 10s", "walk to Shed: 20s"), [[swing, shed], [shed, pond]])
+  expect plan.trails[0].legs[1].riddle != plan.trails[1].legs[0].riddle
+}
+
+test "a riddle that's too hard is refused" {
+  expect make(yard(), [[pond], [swing]]) fails :no_riddle
+}
+
+test "a second visit is refused, and so is going back to the start" {
+  expect make(yard(), [[swing, shed, swing], [pond]]) fails :repeats_place
+  expect make(yard(), [[swing, door], [pond]]) fails :repeats_place
+  expect make(yard(), [[cake, swing], [pond]]) fails :repeats_place
+}
+
+test "a stop in sight of the cake is refused, and so is one behind it" {
+  expect make(yard(), [[window], [pond]]) fails :spoils_cake
+  expect make(yard(), [[cellar], [pond]]) fails :spoils_cake
+}
+
+test "a stop can be used again once the gap has passed, and not a second sooner" {
+  // Red leaves the swing at 130, and Blue gets there at 150.
+  _ = make(yard_with("gap: 10s", "gap: 20s"), [[swing, shed], [pond, swing]])
+  expect make(yard_with("gap: 10s", "gap: 21s"), [[swing, shed], [pond, swing]]) fails :shares_stop
+  expect make(yard(), [[swing], [swing]]) fails :shares_stop
+}
+
+test "finishes can be as far apart as the parents allow, and not a second more" {
+  // Red finishes at 150, and Blue at 170.
+  _ = make(yard_with("within: 1m", "within: 20s"), [[swing], [shed]])
+  expect make(yard_with("within: 1m", "within: 19s"), [[swing], [shed]]) fails :uneven
+}
