@@ -42,6 +42,8 @@ pub fn Place.best_level(self, team: Team) -> Level? {
   @riddles.map(riddle => riddle.level).filter(level => level <= team.level).max()
 }
 
+pub fn Hunt.name(self, place: PlaceId) -> Str { @places[place].name }
+
 // The places that the team could be sent to before the cake.
 pub fn Hunt.possible_stops(self, team: Team) -> List<PlaceId> {
   var stops = List<PlaceId>()

@@ -1,9 +1,4 @@
-import ./hunt_file
-import ./samples { cake, cellar, door, pond, shed, swing, window, yard, yard_file }
-
-fn yard_with(old_line: Str, new_line: Str) -> Hunt {
-  hunt_file.read(yard_file.replace(old_line, new_line))
-}
+import ./samples { cake, cellar, door, pond, shed, swing, window, yard, yard_with }
 
 test "trails that keep every rule make a plan" {
   plan = make(yard(), [[swing, shed], [pond, swing]])

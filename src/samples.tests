@@ -57,3 +57,7 @@ pub const yard_file = """
   """
 
 pub fn yard() -> Hunt { hunt_file.read(yard_file) }
+
+pub fn yard_with(old_line: Str, new_line: Str) -> Hunt {
+  hunt_file.read(yard_file.replace(old_line, new_line))
+}

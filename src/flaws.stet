@@ -1,0 +1,127 @@
+// Finds what's wrong, or less than ideal, in trails that are being tried. The search weighs these
+// flaws, and the parents are told of any that remain. The rules themselves are enforced in
+// plan.stet.
+import ./grounds { PlaceId }
+import ./hunt { Hunt }
+import ./times { stopwatch }
+
+// A position in the hunt's list of teams.
+pub type TeamId = Size
+
+data Step { from: PlaceId, to: PlaceId, arrives: Int, leaves: Int }
+
+// A trail's timetable with no riddles, which is quick to make and to compare with another.
+pub type Route {
+  pub readonly team: TeamId,
+  pub readonly stops: List<PlaceId>,
+  pub readonly finish: Int,
+  steps: List<Step>,    // one for each stop
+  step_at: List<u32?>,  // by place
+}
+
+pub fn Route.new(hunt: Hunt, team: TeamId, take stops: List<PlaceId>) -> Route {
+  members = hunt.teams[team]
+  var steps = List<Step>(), step_at = List<u32?>.filled(hunt.places.size, none)
+  var from = hunt.start, leaves: Int = members.clue_time
+  steps.reserve(stops.size)
+  for index, to in stops {
+    arrives = leaves + hunt.walking_time(members, from, to)
+    leaves = arrives + members.clue_time
+    steps.push(Step { from, to, arrives, leaves })
+    step_at[to] = u32(index)
+    from = to
+  }
+
+  finish = leaves + hunt.walking_time(members, from, hunt.cake)
+  Route { team, stops, finish, steps, step_at }
+}
+
+pub fn Route.stops_at(self, place: PlaceId) -> Bool { @step_at[place] is not none }
+
+fn Route.step_to(self, place: PlaceId) -> Step? { @steps[try @step_at[place]] }
+
+pub data Pair { one: TeamId, other: TeamId }
+
+pub type Flaw =
+  | passes_cake(team: TeamId, from: PlaceId, to: PlaceId)
+  | shared_stop(teams: Pair, place: PlaceId, seconds_short: Int)
+  | uneven(teams: Pair, seconds_over: Int)
+  | glimpse(team: TeamId, lookout: PlaceId, to: PlaceId)
+  | same_walk(teams: Pair, from: PlaceId, to: PlaceId)
+  | in_sight(teams: Pair, here: PlaceId, there: PlaceId, at: Int)
+
+pub fn Flaw.breaks_a_rule(self) -> Bool {
+  match self {
+    :passes_cake(_, _, _) | :shared_stop(_, _, _) | :uneven(_, _) => true
+    :glimpse(_, _, _) | :same_walk(_, _, _) | :in_sight(_, _, _, _) => false
+  }
+}
+
+pub fn find_own(hunt: Hunt, route: Route, found: fn(Flaw)) {
+  for step in route.steps {
+    if hunt.grounds.passes(step.from, step.to, via: hunt.cake) {
+      found(:passes_cake(route.team, step.from, step.to))
+      continue
+    }
+
+    // The start may be in sight of the cake, but no choice of trail could help that.
+    for lookout in hunt.grounds.seen_from(hunt.cake) {
+      if lookout != step.from and hunt.grounds.passes(step.from, step.to, via: lookout) {
+        found(:glimpse(route.team, lookout, step.to))
+        break
+      }
+    }
+  }
+}
+
+pub fn find_between(hunt: Hunt, one: Route, other: Route, found: fn(Flaw)) {
+  teams = Pair { one: one.team, other: other.team }
+  for step in one.steps {
+    if other.step_to(step.to) is some(theirs) {
+      seconds_short = min(step.leaves - theirs.arrives, theirs.leaves - step.arrives) + hunt.gap
+      if seconds_short > 0 { found(:shared_stop(teams, step.to, seconds_short)) }
+      if theirs.from == step.from { found(:same_walk(teams, step.from, step.to)) }
+    }
+
+    for there in hunt.grounds.seen_from(step.to) {
+      theirs = other.step_to(there) else continue
+      at = max(step.arrives, theirs.arrives)
+      if at < min(step.leaves, theirs.leaves) { found(:in_sight(teams, step.to, there, at)) }
+    }
+  }
+
+  if one.stops.last() is some(last) and other.stops.last() == last {
+    found(:same_walk(teams, last, hunt.cake))
+  }
+
+  seconds_over = (one.finish - other.finish).abs() - hunt.finish_within
+  if seconds_over > 0 { found(:uneven(teams, seconds_over)) }
+}
+
+// `stops` has a list of stops for each team.
+pub fn find_all(hunt: Hunt, stops: [List<PlaceId>]) -> List<Flaw> {
+  routes = List.filled_by(stops.size, team => Route(hunt, team, stops[team]))
+  var flaws = List<Flaw>()
+  for team, route in routes {
+    find_own(hunt, route, flaw => flaws.push(flaw))
+    for other in routes[team + 1..] { find_between(hunt, route, other, flaw => flaws.push(flaw)) }
+  }
+
+  flaws
+}
+
+fn Pair.names(self, hunt: Hunt) -> Text { "{hunt.teams[@one].name} and {hunt.teams[@other].name}" }
+
+pub fn Flaw.describe(self, hunt: Hunt) -> Text {
+  match self {
+    :passes_cake(team, from, to) =>
+      "{hunt.teams[team].name} would pass the cake between {hunt.name(from)} and {hunt.name(to)}."
+    :shared_stop(teams, place, _) => "{teams.names(hunt)} would meet at {hunt.name(place)}."
+    :uneven(teams, over) =>
+      "{teams.names(hunt)} would finish {stopwatch(hunt.finish_within + over)} apart."
+    :glimpse(team, lookout, to) => "{hunt.teams[team].name} may see the cake from {hunt.name(lookout)} on the way to {hunt.name(to)}."
+    :same_walk(teams, from, to) =>
+      "{teams.names(hunt)} both go from {hunt.name(from)} to {hunt.name(to)}."
+    :in_sight(teams, here, there, at) => "{teams.names(hunt)} can see each other at {stopwatch(at)}, from {hunt.name(here)} and {hunt.name(there)}."
+  }
+}

@@ -1,0 +1,66 @@
+import ./plan
+import ./samples { cellar, pond, shed, swing, yard, yard_with }
+
+fn described(hunt: Hunt, stops: [List<PlaceId>]) -> List<Text> {
+  find_all(hunt, stops).map(flaw => flaw.describe(hunt))
+}
+
+test "good trails have no flaws" { expect described(yard(), [[swing], [shed]]) == [] }
+
+test "teams that meet" {
+  expect described(yard(), [[swing, shed], [pond, shed]])
+    == ["Red and Blue would meet at Shed.", "Red and Blue both go from Shed to Cake."]
+}
+
+test "teams that finish too far apart" {
+  expect described(yard(), [[swing, shed], [pond]]) == ["Red and Blue would finish 1:20 apart."]
+}
+
+test "a walk past the cake" {
+  expect described(yard(), [[cellar], [shed]])
+    == ["Red would pass the cake between Door and Cellar."]
+}
+
+test "a walk in sight of the cake, which is fine on the way to the cake itself" {
+  hunt = yard_with("sees: Cake", "sees: Cake\nwalk to Cellar: 10s")
+  expect described(hunt, [[cellar], [shed]])
+    == ["Red may see the cake from Window on the way to Cellar."]
+}
+
+test "teams in sight of each other, but only while both are there" {
+  expect described(yard(), [[shed], [pond]])
+    == ["Red and Blue can see each other at 1:20, from Shed and Pond."]
+  expect described(yard(), [[swing, shed], [pond, swing]]) == []
+}
+
+test "one team on the heels of another" {
+  hunt = yard_with("within: 1m", "within: 5m")
+  expect described(hunt, [[shed, swing], [pond, shed, swing]])
+    .has("Red and Blue both go from Shed to Swing.")
+}
+
+type Stop = Int where it == swing or it == shed or it == pond or it == cellar
+type Gap = Int where 1 <= it <= 90
+
+fn without_repeats(stops: [Stop]) -> List<PlaceId> { Set.of(stops.map(s => PlaceId(s))).keys() }
+
+test "the flaws that break a rule are just those that a plan refuses" (
+  red: List<Stop>,
+  blue: List<Stop>,
+  gap: Gap,
+) {
+  var hunt = yard()
+  hunt.gap = gap
+  hunt.teams[0].level = 2
+  hunt.teams[1].pace = :slow
+  hunt.teams[1].clue_time = 45
+  stops: List<List<PlaceId>> = [without_repeats(red), without_repeats(blue)]
+  is_broken = find_all(hunt, stops).any(flaw => flaw.breaks_a_rule())
+  made = plan.make(hunt, stops) catch _ {
+    expect is_broken
+    return
+  }
+
+  expect not is_broken
+  expect made.trails[1].finish() == Route(hunt, 1, stops[1]).finish
+}
