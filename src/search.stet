@@ -1,0 +1,168 @@
+// Looks for good trails by simulated annealing: it keeps making a small change to one team's stops,
+// and grows less and less willing to keep a change for the worse.
+import random { Rng }
+import ./flaws { Flaw, Route, TeamId }
+import ./grounds { PlaceId }
+import ./hunt { Hunt }
+
+// The costs are in an order that matters. Breaking a rule costs more than a trail that's one clue
+// too short, and that costs more than the small flaws that leaving out a stop could avoid.
+const broken_rule_cost = 10_000
+const missing_clue_cost = 3000
+const same_walk_cost = 500
+const glimpse_cost = 400
+const in_sight_cost = 250
+const easy_riddle_cost = 60
+
+const first_temperature = 10_000.0
+const last_temperature = 10.0
+const usual_changes_per_team = 50_000
+
+// The first tries aim for the full length, and the best of them wins. If none keeps the rules, each
+// later try aims for a shorter hunt, which leaves more room.
+const full_length_tries = 3
+const shorter_percents = [80, 60, 40, 20, 0]
+
+data Score { broken_rules: Int = 0, cost: Int = 0 }
+
+fn Score.is_better_than(self, other: Score) -> Bool {
+  (@broken_rules > 0, @cost) < (other.broken_rules > 0, other.cost)
+}
+
+// A rule costs more the further it's broken, so that the search can feel its way out.
+fn cost_of(flaw: Flaw, clue_time: Int) -> Int {
+  match flaw {
+    :passes_cake(_, _, _) => 2 * broken_rule_cost
+    :shared_stop(_, _, seconds) | :uneven(_, seconds) =>
+      broken_rule_cost / 2 + broken_rule_cost * seconds / clue_time
+    :same_walk(_, _, _) => same_walk_cost
+    :glimpse(_, _, _) => glimpse_cost
+    :in_sight(_, _, _, _) => in_sight_cost
+  }
+}
+
+type Search {
+  hunt: read Hunt,
+  aim: Int,                      // when the teams should finish
+  clue_time: Int,                // the teams' average, by which other times are measured
+  choices: List<List<PlaceId>>,  // each team's possible stops
+  is_easy: List<List<Bool>>,     // for each team, the places with no riddle at its own level
+}
+
+fn Search.new(hunt: Hunt, aim: Int) -> Search {
+  Search {
+    hunt,
+    aim,
+    clue_time: hunt.teams.sum(team => Int(team.clue_time)) / hunt.teams.size,
+    choices: hunt.teams.map(team => hunt.possible_stops(team)),
+    is_easy: hunt.teams.map(team => hunt.places.map(place => place.best_level(team) != team.level)),
+  }
+}
+
+fn Search.add_flaw(self, edit score: Score, flaw: Flaw) {
+  if flaw.breaks_a_rule() { score.broken_rules += 1 }
+  score.cost += cost_of(flaw, @clue_time)
+}
+
+// The part of the score that depends on this route, given the other teams' routes.
+fn Search.score(self, route: Route, routes: [Route]) -> Score {
+  // Being within a twentieth of the aim costs little.
+  seconds_off = (route.finish - @aim).abs()
+  counted_off = max(seconds_off - @aim / 20, 0) + seconds_off / 30
+  easy_riddles = route.stops.count(stop => @is_easy[route.team][stop])
+  var score = Score {
+    cost: missing_clue_cost * counted_off / @clue_time + easy_riddle_cost * easy_riddles,
+  }
+
+  flaws.find_own(@hunt, route, flaw => @add_flaw(edit score, flaw))
+  for other in routes {
+    if other.team == route.team { continue }
+    flaws.find_between(@hunt, route, other, flaw => @add_flaw(edit score, flaw))
+  }
+
+  score
+}
+
+// Returns the route's stops with one random change. They never repeat, and there's at least one.
+fn Search.changed_stops(self, route: Route, edit rng: Rng) -> List<PlaceId> {
+  var stops = route.stops
+  first = rng.below(stops.size)
+  second = rng.below(stops.size)
+  place = rng.choice(@choices[route.team]) else panic("every team has a possible stop")
+  is_new = not route.stops_at(place)
+  match rng.below(5) {
+    0 if is_new => stops.insert(rng.below(stops.size + 1), place)
+    1 if is_new => stops[first] = place
+    2 if stops.size > 1 => _ = stops.remove(first)
+    3 => stops[min(first, second)..=max(first, second)].reverse()
+    4 => {
+      moved = stops.remove(first)
+      stops.insert(second, moved)
+    }
+    else => stops.swap(first, second)
+  }
+
+  stops
+}
+
+data Draft { stops: List<List<PlaceId>>, score: Score }
+
+fn Search.anneal(self, changes: Int, edit rng: Rng) -> Draft {
+  var routes = List<Route>(), total = Score {}
+  for team, choices in @choices {
+    stop = rng.choice(choices) else panic("every team has a possible stop")
+    route = Route(@hunt, team, [stop])
+    score = @score(route, routes)
+    total.broken_rules += score.broken_rules
+    total.cost += score.cost
+    routes.push(route)
+  }
+
+  var best = Draft { stops: routes.map(route => route.stops), score: total }
+  var temperature = first_temperature
+  cooling = (last_temperature / first_temperature).pow(1.0 / F64(changes))
+  for _ in 0..changes {
+    temperature *= cooling
+    team: TeamId = rng.below(routes.size)
+    changed = Route(@hunt, team, @changed_stops(routes[team], edit rng))
+    before = @score(routes[team], routes)
+    after = @score(changed, routes)
+    if rng.float() >= (F64(before.cost - after.cost) / temperature).exp() { continue }
+
+    routes[team] = changed
+    total.broken_rules += after.broken_rules - before.broken_rules
+    total.cost += after.cost - before.cost
+    if total.is_better_than(best.score) {
+      best = Draft { stops: routes.map(route => route.stops), score: total }
+    }
+  }
+
+  best
+}
+
+// Returns a list of stops for each team. If it finds none that keep the rules, it returns the last
+// that it tried, whose flaws show the parents what's in the way. The same seed gives the same
+// answer.
+pub fn find_stops(
+  hunt: Hunt,
+  seed: Int,
+  changes_per_team: Size = usual_changes_per_team,
+) -> List<List<PlaceId>> {
+  require hunt.teams.size > 0
+
+  var rng = random.new(seed)
+  changes = changes_per_team * hunt.teams.size
+  full_length = Search(hunt, hunt.length)
+  var best = full_length.anneal(changes, edit rng)
+  for _ in 1..full_length_tries {
+    draft = full_length.anneal(changes, edit rng)
+    if draft.score.is_better_than(best.score) { best = draft }
+  }
+
+  for percent in shorter_percents {
+    if best.score.broken_rules == 0 { break }
+    best = Search(hunt, hunt.length * percent / 100).anneal(changes, edit rng)
+  }
+
+  best.stops
+}

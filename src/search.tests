@@ -1,0 +1,73 @@
+import ./hunt_file
+import ./plan
+import ./samples { garden, yard, yard_with }
+
+fn finishes(hunt: Hunt, stops: [List<PlaceId>]) -> List<Int> {
+  plan.make(hunt, stops).trails.map(trail => trail.finish())
+}
+
+test "four teams are busy for half an hour in the garden, with no flaw" {
+  hunt = garden()
+  stops = find_stops(hunt, each(1..4), changes_per_team: 10_000)
+  expect finishes(hunt, stops).all(finish => 27 * 60 <= finish <= 33 * 60)
+  expect flaws.find_all(hunt, stops) == []
+}
+
+test "a seed gives the same trails each time, and another seed gives others" {
+  hunt = garden()
+  expect find_stops(hunt, 1, changes_per_team: 200) == find_stops(hunt, 1, changes_per_team: 200)
+  expect find_stops(hunt, 1, changes_per_team: 200) != find_stops(hunt, 2, changes_per_team: 200)
+}
+
+test "with too few places for the length, the hunt is as long as the rules allow" {
+  hunt = yard_with("length: 4m", "length: 30m")
+  expect finishes(hunt, find_stops(hunt, 1, changes_per_team: 1000)).all(finish => finish >= 230)
+}
+
+test "places with riddles at a team's own level are preferred" {
+  // Blue reads at level 2, which the swing has and the shed doesn't. Any one stop is near the aim.
+  hunt = hunt_file.read(
+    samples.yard_file
+      .replace("length: 4m", "length: 160s")
+      .replace("team: Red\n  reading level: 1", "")
+      .replace("riddle 2: Frogs call me home", "")
+  )
+  expect find_stops(hunt, each(1..6), changes_per_team: 1000) == [[samples.swing]]
+}
+
+// Every list of one or more different places.
+fn all_orders(places: [PlaceId]) -> List<List<PlaceId>> {
+  var orders = List<List<PlaceId>>()
+  for first in places {
+    orders.push([first])
+    for rest in all_orders(places.filter(place => place != first)) { orders.push([first] + rest) }
+  }
+
+  orders
+}
+
+fn is_plan(hunt: Hunt, stops: [List<PlaceId>]) -> Bool {
+  _ = plan.make(hunt, stops) catch _ { return false }
+  true
+}
+
+type Time = Int where 1 <= it <= 150
+
+test "in a small yard, a plan is found whenever there is one" (
+  times: [Time; 5],
+  pace: hunt.Pace,
+  seed: u8,
+) {
+  var small = yard()
+  small.length = 3 * times[0]
+  small.gap = times[1]
+  small.finish_within = times[2]
+  small.teams[0].clue_time = times[3]
+  small.teams[1].clue_time = times[4]
+  small.teams[1].pace = pace
+
+  reds = all_orders(small.possible_stops(small.teams[0]))
+  blues = all_orders(small.possible_stops(small.teams[1]))
+  is_possible = reds.any(red => blues.any(blue => is_plan(small, [red, blue])))
+  expect is_plan(small, find_stops(small, seed, changes_per_team: 1000)) == is_possible
+}
