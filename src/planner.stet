@@ -1,0 +1,98 @@
+// Plans a hunt, and tells the parents what stands in the way or isn't as they wished.
+import ./flaws { Flaw }
+import ./hunt { Hunt }
+import ./plan { Plan }
+import ./search
+import ./times { stopwatch }
+
+// Each line is a sentence for the parents.
+pub data NoPlan { lines: List<Text> }
+
+const max_flaws_listed = 8
+
+fn describe_flaws(hunt: Hunt, found: [Flaw]) -> List<Text> {
+  var lines = found.first_items(max_flaws_listed).map(flaw => flaw.describe(hunt))
+  if found.size > lines.size { lines.push("And {found.size - lines.size} more like these.") }
+
+  lines
+}
+
+fn check_riddles(hunt: Hunt) {
+  var lines = List<Text>()
+  for team in hunt.teams {
+    riddle = "riddle of level {team.level} or below"
+    if hunt.places[hunt.cake].best_level(team) is none {
+      lines.push("{team.name} can't be sent to the cake: {hunt.name(hunt.cake)} needs a {riddle}.")
+    }
+
+    if hunt.possible_stops(team).is_empty() {
+      lines.push(
+        "{team.name} has no stop to go to: a place out of the cake's sight needs a {riddle}."
+      )
+    }
+  }
+
+  if not lines.is_empty() { fail NoPlan { lines } }
+}
+
+fn remedy(flaw: Flaw) -> Text? {
+  match flaw {
+    :passes_cake(_, _, _) => "Add a quicker walk that avoids the cake, or move the cake."
+    :shared_stop(_, _, _) => `Add places or easier riddles, or shorten "gap".`
+    :uneven(_, _) => `Add places or easier riddles, or lengthen "finish within".`
+    :glimpse(_, _, _) | :same_walk(_, _, _) | :in_sight(_, _, _, _) => none
+  }
+}
+
+pub fn plan_hunt(hunt: Hunt, seed: Int) -> Plan {
+  check_riddles(hunt)
+
+  stops = search.find_stops(hunt, seed)
+  broken = flaws.find_all(hunt, stops).filter(flaw => flaw.breaks_a_rule())
+  if not broken.is_empty() {
+    var lines: List<Text> = ["I found no trails that keep every rule. In my last try:"]
+    lines += describe_flaws(hunt, broken)
+    lines += Set.of(broken.filter_map(flaw => remedy(flaw))).keys()
+    fail NoPlan { lines }
+  }
+
+  plan.make(hunt, stops) catch e { panic("trails with no broken rule were refused: {e.name}") }
+}
+
+// There's a warning if any team is more than a tenth off the length that was asked for.
+fn length_warning(made: Plan) -> Text? {
+  wanted = made.hunt.length
+  finishes = made.trails.map(trail => trail.finish())
+  furthest = try finishes.max_by(finish => (finish - wanted).abs())
+  if (furthest - wanted).abs() * 10 <= wanted { return none }
+
+  problem = "You asked for {stopwatch(wanted)}, but a team finishes at {stopwatch(furthest)}."
+  if furthest < wanted { "{problem} More places or easier riddles would help." } else { problem }
+}
+
+fn unused_place_warnings(made: Plan) -> List<Text> {
+  hunt = made.hunt
+  var warnings = List<Text>()
+  for id, place in hunt.places {
+    if place.riddles.is_empty() or id == hunt.start { continue }
+    if made.trails.any(trail => trail.legs.any(leg => leg.to == id)) { continue }
+
+    if hunt.grounds.seen_from(hunt.cake).has(id) {
+      warnings.push("{place.name} isn't used, since the cake can be seen from it.")
+    } else if hunt.teams.all(team => place.best_level(team) is none) {
+      warnings.push("{place.name} isn't used, since no team can read its riddles.")
+    } else if hunt.grounds.passes(hunt.start, id, via: hunt.cake) {
+      warnings.push("{place.name} isn't used, since the way to it passes the cake.")
+    }
+  }
+
+  warnings
+}
+
+pub fn warnings(made: Plan) -> List<Text> {
+  var lines = List<Text>()
+  if length_warning(made) is some(warning) { lines.push(warning) }
+
+  stops = made.trails.map(trail => trail.legs_to_stops().map(leg => leg.to))
+  lines + unused_place_warnings(made) + describe_flaws(made.hunt, flaws.find_all(made.hunt, stops))
+}

@@ -1,0 +1,55 @@
+import ./samples { pond, shed, swing, yard, yard_with }
+
+test "a team that can't read any riddle is named, with the riddles that it needs" {
+  expect plan_hunt(yard_with("reading level: 1", "reading level: 0"), 1) fails NoPlan {
+    lines: [
+      "Red can't be sent to the cake: Cake needs a riddle of level 0 or below.",
+      "Red has no stop to go to: a place out of the cake's sight needs a riddle of level 0 or below.",
+    ],
+  }
+}
+
+test "when there's no plan, the parents are told what's in the way" {
+  var crowded = yard()
+  crowded.teams = List.filled(8, crowded.teams[0])
+  _ = plan_hunt(crowded, 1) catch e {
+    expect e.lines[0] == "I found no trails that keep every rule. In my last try:"
+    expect e.lines.any(line => line.starts_with("Red and Red would "))
+    expect e.lines.any(line => line.starts_with("Add places or easier riddles"))
+    return
+  }
+
+  panic("eight teams don't fit in two places")
+}
+
+test "places that can't be used are named, with the reason" {
+  hunt = yard_with("riddle 2: Frogs", "riddle 3: Frogs")
+  expect unused_place_warnings(plan.make(hunt, [[swing], [shed]])) == [
+    "Pond isn't used, since no team can read its riddles.",
+    "Window isn't used, since the cake can be seen from it.",
+    "Cellar isn't used, since the way to it passes the cake.",
+  ]
+}
+
+// Both teams finish at 230 seconds.
+fn warning_for(length: Str) -> Text? {
+  length_warning(plan.make(yard_with("length: 4m", "length: {length}"), [
+    [swing, shed],
+    [pond, swing],
+  ]))
+}
+
+test "a hunt that's more than a tenth short or long has a warning" {
+  expect warning_for(each("210s", "255s")) is none
+  expect warning_for("209s") == "You asked for 3:29, but a team finishes at 3:50."
+  expect warning_for("256s")
+    == "You asked for 4:16, but a team finishes at 3:50. More places or easier riddles would help."
+}
+
+test "flaws that remain are listed, and a long list is cut short" {
+  expect warnings(plan.make(yard(), [[shed], [pond]]))
+    .has("Red and Blue can see each other at 1:20, from Shed and Pond.")
+
+  lines = describe_flaws(yard(), List.filled(11, Flaw.glimpse(0, pond, shed)))
+  expect lines.size == 9 and lines[8] == "And 3 more like these."
+}

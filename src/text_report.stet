@@ -1,0 +1,47 @@
+// The printout as plain text.
+import unicode
+import unicode/wrapping
+import ./plan { Plan }
+import ./planner
+import ./times { stopwatch }
+
+const page_width = 78
+
+fn heading(title: Str, underline: Str) -> Text {
+  "{title}\n{underline.repeat(unicode.display_width(title))}\n"
+}
+
+fn wrapped(text: Str, width: Int) -> List<Text> {
+  wrapping.at_spaces(text, F64(width), word => F64(unicode.display_width(word)))
+}
+
+// Wraps the text, with `prefix` before its first line and the others lined up below.
+fn hanging(prefix: Str, text: Str) -> Text {
+  lines = wrapped(text, page_width - prefix.size)
+  "{prefix}{lines.join("\n" + " ".repeat(prefix.size))}\n"
+}
+
+fn warnings_section(made: Plan) -> Text {
+  warnings = planner.warnings(made)
+  if warnings.is_empty() { return "" }
+
+  "\n" + heading("Good to know", "-") + warnings.map(warning => hanging("- ", warning)).join("")
+}
+
+fn trails_section(made: Plan) -> Text {
+  var text = "\n" + heading("Trails", "-")
+  text += "The times say when each team should arrive, in minutes and seconds.\n"
+  for trail in made.trails {
+    text += "\n{trail.team.name}: {trail.legs.size} clues, reading level {trail.team.level}\n"
+    for leg in trail.legs {
+      cake = if leg.to == made.hunt.cake { " (the cake)" } else { "" }
+      text += "{stopwatch(leg.arrives).pad_start(8)}  {made.hunt.name(leg.to)}{cake}\n"
+    }
+  }
+
+  text
+}
+
+pub fn render(made: Plan) -> Text {
+  heading(made.hunt.title, "=") + warnings_section(made) + trails_section(made)
+}
