@@ -1,8 +1,10 @@
 // The printout as plain text.
 import unicode
 import unicode/wrapping
+import ./hunt { Hunt }
 import ./plan { Plan }
 import ./planner
+import ./setup { Setup }
 import ./times { stopwatch }
 
 const page_width = 78
@@ -42,6 +44,23 @@ fn trails_section(made: Plan) -> Text {
   text
 }
 
+fn setup_section(hunt: Hunt, walk: Setup) -> Text {
+  var text = "\n" + heading("Setup walk", "-") + hanging("", walk.instructions())
+  for index, station in walk.stations {
+    text += "\n" + hanging("{index + 1}. ", station.directions(hunt))
+    for envelope in station.envelopes {
+      text += hanging("   [ ] ", "{envelope.label()} leads to {hunt.name(envelope.leg.to)}:")
+      for line in envelope.leg.riddle.lines { text += hanging("         ", line) }
+    }
+  }
+
+  text + "\n" + hanging("{walk.stations.size + 1}. ", walk.last_directions(hunt))
+}
+
 pub fn render(made: Plan) -> Text {
-  heading(made.hunt.title, "=") + warnings_section(made) + trails_section(made)
+  walk = setup.walk(made)
+  heading(made.hunt.title, "=")
+    + warnings_section(made)
+    + trails_section(made)
+    + setup_section(made.hunt, walk)
 }

@@ -34,3 +34,39 @@ test "a long line is wrapped under its first word" {
   word = "x".repeat(50)
   expect hanging("- ", "{word} {word}") == "- {word}\n  {word}\n"
 }
+
+test "the setup walk says what goes in every envelope" {
+  made = yard_plan()
+  expect setup_section(made.hunt, setup.walk(made)) == """
+
+    Setup walk
+    ----------
+    You need 6 envelopes, and 0:50 for the walking. Put each slip in its own
+    envelope, with the team's name on the outside. Tell the teams to open only
+    their own.
+
+    1. Door (the start). Keep these to hand out:
+       [ ] Red, clue 1 of 3 leads to Swing:
+             Up I go,
+             down I go
+       [ ] Blue, clue 1 of 3 leads to Pond:
+             Frogs call me home
+
+    2. Swing, under the seat (walk 0:10). Hide:
+       [ ] Red, clue 2 of 3 leads to Shed:
+             Tools live in me
+       [ ] Blue, clue 3 of 3 leads to Cake:
+             Blow and wish
+
+    3. Shed (walk 0:10). Hide:
+       [ ] Red, clue 3 of 3 leads to Cake:
+             Blow and wish
+
+    4. Pond (walk 0:10). Hide:
+       [ ] Blue, clue 2 of 3 leads to Swing:
+             I soar, but I'm in chains
+
+    5. Cake (walk 0:20). Put the cake here.
+
+    """
+}
