@@ -81,6 +81,11 @@ pub fn walk(made: Plan) -> Setup {
 
 pub fn Envelope.label(self) -> Text { "{@team}, clue {@number} of {@clue_count}" }
 
+// Children read this too, so it names where the slip is found, and never where it leads.
+pub fn Envelope.footer(self, hunt: Hunt) -> Text {
+  if @leg.from == hunt.start { "hand out at the start" } else { "hidden at {hunt.name(@leg.from)}" }
+}
+
 pub fn Setup.instructions(self) -> Text {
   count = @stations.sum(station => station.envelopes.size)
   "You need {count} envelopes, and {stopwatch(@walking_time())} for the walking. Put each slip in "

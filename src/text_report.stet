@@ -57,10 +57,26 @@ fn setup_section(hunt: Hunt, walk: Setup) -> Text {
   text + "\n" + hanging("{walk.stations.size + 1}. ", walk.last_directions(hunt))
 }
 
+// The slips are in the order of the walk, so that the next one is always on top of the pile.
+fn slips_section(hunt: Hunt, walk: Setup) -> Text {
+  cut_line = "- ".repeat(page_width / 2).trim_end() + "\n"
+  var text = "\n" + heading("Clue slips", "-") + "\n" + cut_line
+  for station in walk.stations {
+    for envelope in station.envelopes {
+      text += hanging("  ", envelope.label()) + "\n"
+      for line in envelope.leg.riddle.lines { text += hanging("      ", line) }
+      text += "\n" + hanging("  ", "({envelope.footer(hunt)})") + cut_line
+    }
+  }
+
+  text
+}
+
 pub fn render(made: Plan) -> Text {
   walk = setup.walk(made)
   heading(made.hunt.title, "=")
     + warnings_section(made)
     + trails_section(made)
     + setup_section(made.hunt, walk)
+    + slips_section(made.hunt, walk)
 }

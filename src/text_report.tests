@@ -70,3 +70,17 @@ test "the setup walk says what goes in every envelope" {
 
     """
 }
+
+test "the slips are in the order of the walk, and don't give their answers" {
+  made = yard_plan()
+  slips = slips_section(made.hunt, setup.walk(made)).split_text("- ".repeat(38) + "-\n")
+  expect slips[1..] == [
+    "  Red, clue 1 of 3\n\n      Up I go,\n      down I go\n\n  (hand out at the start)\n",
+    "  Blue, clue 1 of 3\n\n      Frogs call me home\n\n  (hand out at the start)\n",
+    "  Red, clue 2 of 3\n\n      Tools live in me\n\n  (hidden at Swing)\n",
+    "  Blue, clue 3 of 3\n\n      Blow and wish\n\n  (hidden at Swing)\n",
+    "  Red, clue 3 of 3\n\n      Blow and wish\n\n  (hidden at Shed)\n",
+    "  Blue, clue 2 of 3\n\n      I soar, but I'm in chains\n\n  (hidden at Pond)\n",
+    "",
+  ]
+}
