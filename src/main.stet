@@ -2,6 +2,7 @@
 // the file, and with 3 if output was lost.
 import cli
 import io
+import ./html_report
 import ./hunt_file
 import ./outline { Mistake }
 import ./planner { NoPlan }
@@ -15,6 +16,7 @@ type Command =
   | plan(file: cli.File, Options)  // print the trails, the setup walk and the clue slips
 
 data Options {
+  html: Bool,     // print a web page, to open in a browser and print on paper
   seed: Int = 1,  // another number gives other trails
 }
 
@@ -23,7 +25,8 @@ Options is cli.Cli
 
 fn printout(file: cli.File, options: Options) -> Text {
   hunt = hunt_file.read(io.read_text(file.path()))
-  text_report.render(planner.plan_hunt(hunt, options.seed))
+  made = planner.plan_hunt(hunt, options.seed)
+  if options.html { html_report.render(made) } else { text_report.render(made) }
 }
 
 fn report_error(exit_code: u8, message: Str) -> u8 {

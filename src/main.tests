@@ -14,6 +14,12 @@ test "plan prints the trails" with scenarios {
   })
 }
 
+test "--html prints a web page" with scenarios {
+  with_tool(() => {
+    expect run_command("plan yard --html").stdout.starts_with("<!doctype html>")
+  })
+}
+
 test "example prints the sample file" with scenarios {
   with_tool(() => {
     expect run_command("example") == CommandResult { stdout: example }
