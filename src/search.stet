@@ -29,18 +29,6 @@ fn Score.is_better_than(self, other: Score) -> Bool {
   (@broken_rules > 0, @cost) < (other.broken_rules > 0, other.cost)
 }
 
-// A rule costs more the further it's broken, so that the search can feel its way out.
-fn cost_of(flaw: Flaw, clue_time: Int) -> Int {
-  match flaw {
-    :passes_cake(_, _, _) => 2 * broken_rule_cost
-    :shared_stop(_, _, seconds) | :uneven(_, seconds) =>
-      broken_rule_cost / 2 + broken_rule_cost * seconds / clue_time
-    :same_walk(_, _, _) => same_walk_cost
-    :glimpse(_, _, _) => glimpse_cost
-    :in_sight(_, _, _, _) => in_sight_cost
-  }
-}
-
 type Search {
   hunt: read Hunt,
   aim: Int,                      // when the teams should finish
@@ -59,9 +47,27 @@ fn Search.new(hunt: Hunt, aim: Int) -> Search {
   }
 }
 
+// A rule costs more the further it's broken, so that the search can feel its way out.
+fn Search.rule_cost(self, seconds: Int) -> Int {
+  broken_rule_cost / 2 + broken_rule_cost * seconds / @clue_time
+}
+
+fn Search.cost_of(self, flaw: Flaw) -> Int {
+  match flaw {
+    :passes_cake(_, _, _) => 2 * broken_rule_cost
+    :shared_stop(_, _, seconds) => @rule_cost(seconds)
+    // A team that leaves the pack is uneven with every other team. If the pairs didn't share the
+    // cost, a large pack could never move.
+    :uneven(_, seconds) => @rule_cost(seconds) * 3 / max(@hunt.teams.size - 1, 3)
+    :same_walk(_, _, _) => same_walk_cost
+    :glimpse(_, _, _) => glimpse_cost
+    :in_sight(_, _, _, _) => in_sight_cost
+  }
+}
+
 fn Search.add_flaw(self, edit score: Score, flaw: Flaw) {
   if flaw.breaks_a_rule() { score.broken_rules += 1 }
-  score.cost += cost_of(flaw, @clue_time)
+  score.cost += @cost_of(flaw)
 }
 
 // The part of the score that depends on this route, given the other teams' routes.
@@ -105,13 +111,22 @@ fn Search.changed_stops(self, route: Route, edit rng: Rng) -> List<PlaceId> {
   stops
 }
 
+// Random stops, just enough of them to reach the aim.
+fn Search.first_route(self, team: TeamId, edit rng: Rng) -> Route {
+  var stops = @choices[team]
+  rng.shuffle(edit stops)
+  var count = 1
+  while count < stops.size and Route(@hunt, team, copy stops[..count]).finish < @aim { count += 1 }
+
+  Route(@hunt, team, copy stops[..count])
+}
+
 data Draft { stops: List<List<PlaceId>>, score: Score }
 
 fn Search.anneal(self, changes: Int, edit rng: Rng) -> Draft {
   var routes = List<Route>(), total = Score {}
-  for team, choices in @choices {
-    stop = rng.choice(choices) else panic("every team has a possible stop")
-    route = Route(@hunt, team, [stop])
+  for team in 0..@hunt.teams.size {
+    route = @first_route(team, edit rng)
     score = @score(route, routes)
     total.broken_rules += score.broken_rules
     total.cost += score.cost

@@ -71,3 +71,16 @@ test "in a small yard, a plan is found whenever there is one" (
   is_possible = reds.any(red => blues.any(blue => is_plan(small, [red, blue])))
   expect is_plan(small, find_stops(small, seed, changes_per_team: 1000)) == is_possible
 }
+
+test "a crowd of teams still gets a hunt of the full length" {
+  var file = "start: 0\ncake: 1\nlength: 20m\nplace: 0\n"
+  for place in 1..100 {
+    file += "place: {place}\nwalk to 0: {10 + place % 30}s\nriddle 1: Riddle {place}\n"
+  }
+
+  for team in 0..30 { file += "team: {team}\nreading level: 1\n" }
+
+  hunt = hunt_file.read(file)
+  stops = find_stops(hunt, 1, changes_per_team: 1000)
+  expect finishes(hunt, stops).all(finish => 18 * 60 <= finish <= 22 * 60)
+}
