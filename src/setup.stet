@@ -20,63 +20,104 @@ pub fn Setup.walking_time(self) -> Int {
   @stations.sum(station => station.walk_seconds) + @seconds_to_cake
 }
 
-fn envelopes_of(trail: Trail) -> List<Envelope> {
-  List.filled_by(trail.legs.size, index => Envelope {
-    team: trail.team.name,
-    number: index + 1,
-    clue_count: trail.legs.size,
-    leg: trail.legs[index],
-  })
+spec fn holds_clue(envelopes: [Envelope], trail: Trail, leg: Leg) -> Bool {
+  any envelope in envelopes { envelope.team == trail.team.name and envelope.leg == leg }
 }
 
-// Returns a short way from `first` to `last` by all of `between`, though it may not be the
-// shortest.
-fn tour(grounds: Grounds, first: PlaceId, between: [PlaceId], last: PlaceId) -> List<PlaceId> {
-  var way: List<PlaceId> = [first], left = copy between
-  while left.find_min_by(place => grounds.seconds(way[way.size - 1], place)) is some(nearest) {
-    way.push(left.remove(nearest))
+fn envelopes_of(trails: [Trail]) -> List<Envelope> {
+  claim every trail in trails {
+    every leg in trail.legs { holds_clue(result, trail, leg) }
   }
 
-  way.push(last)
-  while reverse_detours(grounds, edit way) {}
+  claim result.size == trails.sum(trail => trail.legs.size)
+
+  var envelopes = List<Envelope>()
+  for trail in trails {
+    for index, leg in trail.legs {
+      envelopes.push(Envelope {
+        team: trail.team.name,
+        number: index + 1,
+        clue_count: trail.legs.size,
+        leg,
+      })
+    }
+  }
+
+  envelopes
+}
+
+// Puts the places in an order that's quick to walk from `first` to `last`, if not the quickest.
+fn tour(grounds: Grounds, first: PlaceId, places: [PlaceId], last: PlaceId) -> List<PlaceId> {
+  claim is_permutation(result, places)
+
+  var way = copy places, here = first
+  for i in 0..way.size {
+    invariant is_permutation(way, places)
+
+    nearest = way[i..].find_min_by(place => grounds.seconds(here, place)) else panic("i is in way")
+    way.swap(i, i + nearest)
+    here = way[i]
+  }
+
+  while find_detour(grounds, way, last) is some((i, j)) {
+    invariant is_permutation(way, places)
+
+    way[i..=j].reverse()
+  }
+
   way
 }
 
-// Turns around each stretch that's quicker to walk the other way, and says whether there was one.
-fn reverse_detours(grounds: Grounds, edit way: [PlaceId]) -> Bool {
-  var is_shorter = false
-  for i in 1..way.size - 1 {
-    for j in i + 1..way.size - 1 {
-      forward = grounds.seconds(way[i - 1], way[i]) + grounds.seconds(way[j], way[j + 1])
-      backward = grounds.seconds(way[i - 1], way[j]) + grounds.seconds(way[i], way[j + 1])
-      if backward < forward {
-        way[i..=j].reverse()
-        is_shorter = true
+// Finds a stretch, after the first place, that would be quicker to walk the other way round.
+fn find_detour(grounds: Grounds, way: [PlaceId], last: PlaceId) -> (Int, Int)? {
+  for i in 1..way.size {
+    for j in i + 1..way.size {
+      next = if j + 1 < way.size { way[j + 1] } else { last }
+      forward = grounds.seconds(way[i - 1], way[i]) + grounds.seconds(way[j], next)
+      backward = grounds.seconds(way[i - 1], way[j]) + grounds.seconds(way[i], next)
+      if backward < forward { return (i, j) }
+    }
+  }
+
+  none
+}
+
+fn stations_for(hunt: Hunt, envelopes: [Envelope]) -> List<Station> {
+  // The walk comes to each envelope's place, and comes to no place twice.
+  claim every envelope in envelopes { result.any(station => station.place == envelope.leg.from) }
+  claim every j, station in result {
+    every i in 0..j { result[i].place != station.place }
+  }
+
+  // Each place gets the envelopes that belong there, and no others.
+  claim every station in result {
+    station.envelopes == envelopes.filter(envelope => envelope.leg.from == station.place)
+  }
+
+  // The start is one of these, and comes first, since it's the nearest to itself.
+  places = Set.of(envelopes.map(envelope => envelope.leg.from)).keys()
+  way = tour(hunt.grounds, hunt.start, places, hunt.cake)
+  List.filled_by(way.size, index => Station {
+    place: way[index],
+    walk_seconds: hunt.grounds.seconds(way[max(index - 1, 0)], way[index]),
+    envelopes: envelopes.filter(envelope => envelope.leg.from == way[index]),
+  })
+}
+
+pub fn walk(made: Plan) -> Setup {
+  // No team comes to a stop and finds that its next clue isn't there.
+  claim every trail in made.trails {
+    every leg in trail.legs {
+      any station in result.stations {
+        station.place == leg.from and holds_clue(station.envelopes, trail, leg)
       }
     }
   }
 
-  is_shorter
-}
-
-pub fn walk(made: Plan) -> Setup {
   hunt = made.hunt
-  envelopes = made.trails.flat_map(trail => envelopes_of(trail))
-  stops = Set.of(made.trails.flat_map(trail => trail.legs_to_stops().map(leg => leg.to)))
-  way = tour(hunt.grounds, hunt.start, stops.keys(), hunt.cake)
-
-  var stations = List<Station>(), previous = hunt.start
-  for place in way[..way.size - 1] {
-    stations.push(Station {
-      place,
-      walk_seconds: hunt.grounds.seconds(previous, place),
-      envelopes: envelopes.filter(envelope => envelope.leg.from == place),
-    })
-
-    previous = place
-  }
-
-  Setup { stations, seconds_to_cake: hunt.grounds.seconds(previous, hunt.cake) }
+  stations = stations_for(hunt, envelopes_of(made.trails))
+  last = stations[stations.size - 1].place
+  Setup { stations, seconds_to_cake: hunt.grounds.seconds(last, hunt.cake) }
 }
 
 pub fn Envelope.label(self) -> Text { "{@team}, clue {@number} of {@clue_count}" }

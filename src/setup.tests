@@ -35,5 +35,5 @@ test "the walk doesn't leave a place behind to come back for" {
     seconds,
   })
 
-  expect tour(Grounds(5, 1, walks, []), 1, [0, 2, 3], 4) == [1, 0, 2, 3, 4]
+  expect tour(Grounds(5, 1, walks, []), 1, [0, 1, 2, 3], 4) == [1, 0, 2, 3]
 }
