@@ -19,3 +19,25 @@
 5. At the expected pace, no two teams are at one stop together before the finish.
 6. The teams reach the cake at about the same time.
 7. A parent who follows the setup walk hides every clue once, where its team will look for it.
+
+## Other rules
+- Teams are expected to take the quickest way between stops. If a way by the cake is just as quick,
+  that counts as passing it.
+- The first clue takes its clue time at the start. A team holds a stop from its arrival for one clue
+  time, and a walk is rounded up to a second.
+- Every trail has at least one stop before the cake. The start is never a stop, even with riddles.
+- A team gets the hardest riddle that it can read, and then the one that other teams have had least.
+  Places with a riddle at exactly its level are slightly preferred.
+- The rules come before the length: the hunt is shortened if need be. There's a warning if any team
+  is more than a tenth off the length.
+- These are avoided, but allowed with a warning: two teams on the same walk from one stop to the next,
+  two teams stopped in sight of each other, and a walk to a stop through a place that sees the cake.
+  The first eight are listed, and the rest are counted.
+- A place with riddles that goes unused is named if it sees the cake, is behind it or is too hard for
+  every team.
+- Names ignore case and extra spaces, and a place's name can't have a comma or a colon.
+- A file is refused for an unknown or repeated setting, two teams or places with one name, one riddle
+  under two places, two different times for one walk, a place with no way to the start, a control
+  character, or a time under a second or over a day.
+- The slips are printed in the order of the setup walk. Each names where it's hidden, and never its
+  answer.
