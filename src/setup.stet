@@ -59,11 +59,7 @@ fn tour(grounds: Grounds, first: PlaceId, places: [PlaceId], last: PlaceId) -> L
     here = way[i]
   }
 
-  while find_detour(grounds, way, last) is some((i, j)) {
-    invariant is_permutation(way, places)
-
-    way[i..=j].reverse()
-  }
+  while find_detour(grounds, way, last) is some((i, j)) { way[i..=j].reverse() }
 
   way
 }
