@@ -28,7 +28,7 @@
 - Every trail has at least one stop before the cake. The start is never a stop, even with riddles.
 - A team gets the hardest riddle that it can read, and then the one that other teams have had least.
   Places with a riddle at exactly its level are slightly preferred.
-- The rules come before the length: the hunt is shortened if need be. There's a warning if any team
+- The rules come before the length: the hunt is made shorter or longer if need be. There's a warning if any team
   is more than a tenth off the length.
 - These are avoided, but allowed with a warning: two teams on the same walk from one stop to the next,
   two teams stopped in sight of each other, and a walk to a stop through a place that sees the cake.

@@ -19,9 +19,9 @@ const last_temperature = 10.0
 const usual_changes_per_team = 50_000
 
 // The first tries aim for the full length, and the best of them wins. If none keeps the rules, each
-// later try aims for a shorter hunt, which leaves more room.
+// later try aims for a shorter hunt, which leaves more room, and the last takes any length at all.
 const full_length_tries = 3
-const shorter_percents = [80, 60, 40, 20, 0]
+const shorter_percents = [80, 60, 40, 20]
 
 data Score { broken_rules: Int = 0, cost: Int = 0 }
 
@@ -31,17 +31,21 @@ fn Score.is_better_than(self, other: Score) -> Bool {
 
 type Search {
   hunt: read Hunt,
-  aim: Int,                      // when the teams should finish
-  clue_time: Int,                // the teams' average, by which other times are measured
+  aim: Int?,                     // when the teams should finish, or none if any length will do
+  leg_time: Int,                 // a typical clue and walk, by which other times are measured
   choices: List<List<PlaceId>>,  // each team's possible stops
   is_easy: List<List<Bool>>,     // for each team, the places with no riddle at its own level
 }
 
-fn Search.new(hunt: Hunt, aim: Int) -> Search {
+fn Search.new(hunt: Hunt, aim: Int?) -> Search {
+  var walks = 0
+  for place in 0..hunt.places.size { walks += hunt.grounds.seconds(hunt.start, place) }
+
   Search {
     hunt,
     aim,
-    clue_time: hunt.teams.sum(team => Int(team.clue_time)) / hunt.teams.size,
+    leg_time: hunt.teams.sum(team => Int(team.clue_time)) / hunt.teams.size
+      + walks / hunt.places.size,
     choices: hunt.teams.map(team => hunt.possible_stops(team)),
     is_easy: hunt.teams.map(team => hunt.places.map(place => place.best_level(team) != team.level)),
   }
@@ -49,7 +53,7 @@ fn Search.new(hunt: Hunt, aim: Int) -> Search {
 
 // A rule costs more the further it's broken, so that the search can feel its way out.
 fn Search.rule_cost(self, seconds: Int) -> Int {
-  broken_rule_cost / 2 + broken_rule_cost * seconds / @clue_time
+  broken_rule_cost / 2 + broken_rule_cost * seconds / @leg_time
 }
 
 fn Search.cost_of(self, flaw: Flaw) -> Int {
@@ -70,16 +74,17 @@ fn Search.add_flaw(self, edit score: Score, flaw: Flaw) {
   score.cost += @cost_of(flaw)
 }
 
+// Being within a twentieth of the aim costs little.
+fn Search.length_cost(self, route: Route) -> Int {
+  aim = @aim else return 0
+  seconds_off = (route.finish - aim).abs()
+  missing_clue_cost * (max(seconds_off - aim / 20, 0) + seconds_off / 30) / @leg_time
+}
+
 // The part of the score that depends on this route, given the other teams' routes.
 fn Search.score(self, route: Route, routes: [Route]) -> Score {
-  // Being within a twentieth of the aim costs little.
-  seconds_off = (route.finish - @aim).abs()
-  counted_off = max(seconds_off - @aim / 20, 0) + seconds_off / 30
   easy_riddles = route.stops.count(stop => @is_easy[route.team][stop])
-  var score = Score {
-    cost: missing_clue_cost * counted_off / @clue_time + easy_riddle_cost * easy_riddles,
-  }
-
+  var score = Score { cost: @length_cost(route) + easy_riddle_cost * easy_riddles }
   flaws.find_own(@hunt, route, flaw => @add_flaw(edit score, flaw))
   for other in routes {
     if other.team == route.team { continue }
@@ -115,8 +120,9 @@ fn Search.changed_stops(self, route: Route, edit rng: Rng) -> List<PlaceId> {
 fn Search.first_route(self, team: TeamId, edit rng: Rng) -> Route {
   var stops = @choices[team]
   rng.shuffle(edit stops)
+  aim = @aim else return Route(@hunt, team, [stops[0]])
   var count = 1
-  while count < stops.size and Route(@hunt, team, copy stops[..count]).finish < @aim { count += 1 }
+  while count < stops.size and Route(@hunt, team, copy stops[..count]).finish < aim { count += 1 }
 
   Route(@hunt, team, copy stops[..count])
 }
@@ -178,6 +184,8 @@ pub fn find_stops(
     if best.score.broken_rules == 0 { break }
     best = Search(hunt, hunt.length * percent / 100).anneal(changes, edit rng)
   }
+
+  if best.score.broken_rules > 0 { best = Search(hunt, none).anneal(changes, edit rng) }
 
   best.stops
 }

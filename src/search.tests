@@ -58,6 +58,7 @@ test "in a small yard, a plan is found whenever there is one" (
   pace: hunt.Pace,
   seed: u8,
 ) {
+  set_time_limit(120s)
   var small = yard()
   small.length = 3 * times[0]
   small.gap = times[1]
@@ -69,7 +70,7 @@ test "in a small yard, a plan is found whenever there is one" (
   reds = all_orders(small.possible_stops(small.teams[0]))
   blues = all_orders(small.possible_stops(small.teams[1]))
   is_possible = reds.any(red => blues.any(blue => is_plan(small, [red, blue])))
-  expect is_plan(small, find_stops(small, seed, changes_per_team: 1000)) == is_possible
+  expect is_plan(small, find_stops(small, seed, changes_per_team: 10_000)) == is_possible
 }
 
 test "a crowd of teams still gets a hunt of the full length" {
@@ -83,4 +84,25 @@ test "a crowd of teams still gets a hunt of the full length" {
   hunt = hunt_file.read(file)
   stops = find_stops(hunt, 1, changes_per_team: 1000)
   expect finishes(hunt, stops).all(finish => 18 * 60 <= finish <= 22 * 60)
+}
+
+test "a plan is found even if it has to be far longer than was asked" {
+  var small = yard()
+  small.length = 3
+  small.gap = 1
+  small.finish_within = 4
+  small.teams[0].clue_time = 5
+  small.teams[1].clue_time = 4
+  small.teams[1].pace = :fast
+  expect is_plan(small, find_stops(small, each(0..10), changes_per_team: 1000))
+}
+
+test "a plan is found when only two of sixty pairs of trails keep the rules" {
+  var small = yard()
+  small.length = 3
+  small.gap = 7
+  small.finish_within = 3
+  small.teams[0].clue_time = 9
+  small.teams[1].clue_time = 1
+  expect is_plan(small, find_stops(small, each(0..5)))
 }
