@@ -19,7 +19,87 @@ test "the page has the warnings, the trails, the walk and the slips" {
   expect text.count(`<div class="slip">`) == 6
 }
 
+// The lines from a heading to the next one, with each element that follows another on its own line.
+fn section(heading: Str) -> Text {
+  (_, some(rest)) = page(yard()).cut_text(">{heading}</h2>") else panic("the page has this heading")
+  rest.cut_text("<h2").0
+    .trim()
+    .replace("</li><", "</li>\n<")
+    .replace("</div><div ", "</div>\n<div ")
+}
+
+test "the trails have every stop, with its time" {
+  expect section("Trails") == """
+    <p>The times say when each team should arrive, in minutes and seconds.</p>
+    <div class="trails"><div class="trail">
+    <h3>Red: 3 clues, reading level 1</h3>
+    <table><tr><td class='time'>1:10</td><td>Swing</td></tr>
+    <tr><td class='time'>2:20</td><td>Shed</td></tr>
+    <tr><td class='time'>3:50</td><td>Cake (the cake)</td></tr>
+    </table>
+    </div>
+    <div class="trail">
+    <h3>Blue: 3 clues, reading level 2</h3>
+    <table><tr><td class='time'>1:10</td><td>Pond</td></tr>
+    <tr><td class='time'>2:30</td><td>Swing</td></tr>
+    <tr><td class='time'>3:50</td><td>Cake (the cake)</td></tr>
+    </table>
+    </div></div>
+    """
+}
+
+test "the setup walk has every envelope, and ends with the cake" {
+  (instructions, steps) = section("Setup walk").cut('\n')
+  expect instructions.starts_with("<p>You need 6 envelopes, and 0:50 for the walking.")
+  expect steps == """
+    <ol><li class='station'><p class='directions'>Door (the start). Keep these to hand out:</p>
+    <ul><li>Red, clue 1 of 3 leads to Swing: <i>Up I go, / down I go</i></li>
+    <li>Blue, clue 1 of 3 leads to Pond: <i>Frogs call me home</i></li>
+    </ul></li>
+    <li class='station'><p class='directions'>Swing, under the seat (walk 0:10). Hide:</p>
+    <ul><li>Red, clue 2 of 3 leads to Shed: <i>Tools live in me</i></li>
+    <li>Blue, clue 3 of 3 leads to Cake: <i>Blow and wish</i></li>
+    </ul></li>
+    <li class='station'><p class='directions'>Shed (walk 0:10). Hide:</p>
+    <ul><li>Red, clue 3 of 3 leads to Cake: <i>Blow and wish</i></li>
+    </ul></li>
+    <li class='station'><p class='directions'>Pond (walk 0:10). Hide:</p>
+    <ul><li>Blue, clue 2 of 3 leads to Swing: <i>I soar, but I&#39;m in chains</i></li>
+    </ul></li>
+    <li><p class="directions">Cake (walk 0:20). Put the cake here.</p></li>
+    </ol>
+    """
+}
+
+fn expected_slip(label: Str, lines: [Str], footer: Str) -> Text {
+  """
+    <div class="slip">
+    <h3>{label}</h3>
+    <div class="riddle"><div>{lines.join("</div><div>")}</div></div>
+    <footer>{footer}</footer>
+    </div>
+    """
+}
+
+test "each slip has the riddle that was chosen for its team, in the order of the walk" {
+  // Both teams are sent to the swing, and Blue's riddle isn't the first one there.
+  expect section("Clue slips")
+    == [
+      expected_slip("Red, clue 1 of 3", ["Up I go,", "down I go"], "hand out at the start"),
+      expected_slip("Blue, clue 1 of 3", ["Frogs call me home"], "hand out at the start"),
+      expected_slip("Red, clue 2 of 3", ["Tools live in me"], "hidden at Swing"),
+      expected_slip("Blue, clue 3 of 3", ["Blow and wish"], "hidden at Swing"),
+      expected_slip("Red, clue 3 of 3", ["Blow and wish"], "hidden at Shed"),
+      expected_slip("Blue, clue 2 of 3", ["I soar, but I&#39;m in chains"], "hidden at Pond"),
+    ].join("\n")
+}
+
 test "what the parents write is shown as text, and never as markup" {
-  text = page(yard_with(each("Yard", "Red", "Swing", "Up I go", "under the seat"), "<b> & co"))
+  text = page(
+    yard_with(
+      each("Yard", "Red", "Swing", "Window", "Cake", "Up I go", "under the seat"),
+      "<b> & co",
+    )
+  )
   expect text.contains("&lt;b&gt; &amp; co") and not text.contains("<b>")
 }
