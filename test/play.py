@@ -3,13 +3,16 @@
 
 The parents put each slip where the setup walk says, and the teams follow the riddles that they
 find. The rules are checked against the garden as it was made up, with no help from the program.
+The web page has to say just what the text does, so every check holds of both.
 """
 import itertools
 import math
 import os
 import random
-import re
 import subprocess
+from concurrent.futures import ThreadPoolExecutor
+
+from printout import Slip, read_page, read_text
 
 START, CAKE = 0, 1
 PACES = {"slow": 1.5, "normal": 1, "fast": 0.75}
@@ -19,6 +22,7 @@ GAP, FINISH_WITHIN = 30, 120
 class Garden:
     def __init__(self, seed, places, teams, minutes=30, sight=0.1):
         rng = random.Random(seed)
+        self.seed = seed
         self.minutes = minutes
         self.places = range(places)
         self.teams = {
@@ -35,7 +39,7 @@ class Garden:
         self.lookout = others[-1]
         self.sees.add((CAKE, self.lookout))
         self.riddles = {
-            f"Riddle {p}-{level}": (p, level)
+            (f"Riddle {p}-{level}", "I'm <here>", "& there")[: 1 + (p + level) % 3]: (p, level)
             for p in self.places
             for level in (1, 2, 3)
             if p == CAKE or rng.random() < 0.85
@@ -50,7 +54,9 @@ class Garden:
             lines += [f"place: P{p}"]
             lines += [f"walk to P{b}: {time}s" for (a, b), time in self.walks.items() if a == p]
             lines += [f"sees: P{b}" for a, b in sorted(self.sees) if a == p]
-            lines += [f"riddle {n}: {text}" for text, (at, n) in self.riddles.items() if at == p]
+            lines += [f"hide: spot {p}"] if p % 2 else []
+            for riddle, (answer, level) in self.riddles.items():
+                lines += [f"riddle {level}: {' / '.join(riddle)}"] if answer == p else []
         return "\n".join(lines)
 
     def quickest(self):
@@ -62,45 +68,85 @@ class Garden:
         return time
 
 
-def hide_slips(printout):
-    """Follows the setup walk with the pile of slips, and returns the riddles by place and team."""
-    walk, pile = printout.split("Setup walk\n")[1].split("Clue slips\n")
-    slips = re.findall(r"  (T\d+, clue \d+ of \d+)\n\n +(.+)\n\n  \((.+)\)", pile)
-    hidden = {}
-    for place, items in re.findall(r"\n\d+\. P(\d+) .*\n((?: .*\n)*)", walk):
-        for label, riddle in re.findall(r"\[ \] (.*) leads to .*\n +(.*)", items):
-            footer = "hand out at the start" if int(place) == START else f"hidden at P{place}"
-            assert slips.pop(0) == (label, riddle, footer)
-            key = (int(place), label.split(",")[0])
+def stopwatch(seconds):
+    return f"{seconds // 60}:{seconds % 60:02}"
+
+
+def print_hunt(garden):
+    """Returns what the text and the page both say."""
+
+    def plan(options):
+        command = [os.environ["PROGRAM"], "plan", "garden.txt", "--seed", str(garden.seed + 1)]
+        return subprocess.check_output(command + options, text=True)
+
+    with open("garden.txt", "w") as file:
+        file.write(garden.file())
+    with ThreadPoolExecutor() as pool:
+        text, page = pool.map(plan, [[], ["--html"]])
+    printout = read_text(text)
+    for part, in_text, on_page in zip(printout._fields, printout, read_page(page)):
+        assert in_text == on_page, f"the page and the text differ in their {part}"
+    return printout
+
+
+def hide_slips(printout, time):
+    """Follows the setup walk with the pile of slips, and returns the envelopes by place and team."""
+    pile, hidden, visited, walking = list(printout.slips), {}, [], 0
+    for directions, envelopes in printout.stations:
+        place = int(directions.split()[0].strip("P,"))
+        if visited:
+            seconds = time[visited[-1]][place]
+            walking += seconds
+            spot = f", spot {place}" if place % 2 else ""
+            action = "Put the cake here." if place == CAKE else "Hide:"
+            assert directions == f"P{place}{spot} (walk {stopwatch(seconds)}). {action}"
+        else:
+            assert directions == f"P{START} (the start). Keep these to hand out:"
+        assert place not in visited, "the walk comes back to a place"
+        assert bool(envelopes) == (place != CAKE), "a wasted visit, or an envelope at the cake"
+        visited.append(place)
+
+        for envelope in envelopes:
+            footer = "hand out at the start" if place == START else f"hidden at P{place}"
+            assert pile.pop(0) == Slip(envelope.label, envelope.riddle, footer)
+            key = (place, envelope.label.split(",")[0])
             assert key not in hidden, "two envelopes for one team"
-            hidden[key] = riddle
-    assert not slips, "slips left over"
+            hidden[key] = envelope
+
+    assert not pile, "slips left over"
+    assert visited[-1] == CAKE, "the cake is never put out"
+    needs = f"You need {len(hidden)} envelopes, and {stopwatch(walking)} for the walking."
+    assert printout.instructions.startswith(needs)
     return hidden
 
 
 def play(garden):
     """Checks the rules, and returns whether the hunt took about as long as was asked."""
-    with open("garden.txt", "w") as file:
-        file.write(garden.file())
-    printout = subprocess.check_output([os.environ["PROGRAM"], "plan", "garden.txt"], text=True)
-    hidden, time = hide_slips(printout), garden.quickest()
+    printout, time = print_hunt(garden), garden.quickest()
+    hidden = hide_slips(printout, time)
 
     stays, finishes = [], []
-    for team, (level, pace, clue_time) in garden.teams.items():
-        here, clock, seen, timetable = START, 0, {START}, ""
+    for team, trail in zip(garden.teams, printout.trails, strict=True):
+        level, pace, clue_time = garden.teams[team]
+        here, clock, seen, timetable = START, 0, {START}, []
         while here != CAKE:
-            there, riddle_level = garden.riddles[hidden.pop((here, team))]
+            envelope = hidden.pop((here, team))
+            there, riddle_level = garden.riddles[envelope.riddle]
+            assert envelope.label == f"{team}, clue {len(seen)} of {len(trail.rows)}"
+            assert envelope.answer == f"P{there}", "the parents are told the wrong answer"
             assert riddle_level <= level, "a riddle is too hard"
+            readable = [n for at, n in garden.riddles.values() if at == there and n <= level]
+            assert riddle_level == max(readable), "a riddle is easier than it need be"
             assert there not in seen, "a second visit"
             clock += clue_time + math.ceil(time[here][there] * PACES[pace])
             if there != CAKE:
                 assert there != garden.lookout, "a stop in sight of the cake"
                 assert time[here][there] < time[here][CAKE] + time[CAKE][there], "past the cake"
                 stays.append((there, clock, clock + clue_time))
-            timetable += f"\n{clock // 60:5}:{clock % 60:02}  P{there}"
+            timetable.append((stopwatch(clock), f"P{there}" + " (the cake)" * (there == CAKE)))
             seen.add(there)
             here = there
-        assert f"{team}: {len(seen) - 1} clues, reading level {level}{timetable} (" in printout
+        assert trail == (f"{team}: {len(timetable)} clues, reading level {level}", timetable)
         finishes.append(clock)
 
     assert not hidden, "an envelope was never found"
@@ -108,7 +154,7 @@ def play(garden):
     for (place, _, leaves), (next_place, arrives, _) in itertools.pairwise(sorted(stays)):
         assert place != next_place or leaves + GAP <= arrives, "two teams at one stop"
     is_on_time = all(abs(finish - 60 * garden.minutes) <= 6 * garden.minutes for finish in finishes)
-    assert is_on_time == ("You asked for" not in printout)
+    assert is_on_time == (not any("You asked for" in line for line in printout.warnings))
     return is_on_time
 
 
