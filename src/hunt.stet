@@ -1,4 +1,5 @@
 // All that the parents have said about a hunt.
+import unicode
 import ./grounds { Grounds, PlaceId, Seconds }
 
 // A higher level is harder to read. The scale is the parents' own.
@@ -35,6 +36,20 @@ pub data Hunt {
   length: Seconds,         // how long the teams should be busy
   finish_within: Seconds,  // the most from the first finish to the last
   gap: Seconds,            // the least from one team leaving a stop to the next arriving
+}
+
+// What a child hears when it's read out, which is the same whatever its case and line breaks.
+pub fn wording(lines: [Text]) -> Text { unicode.name_key(lines.join(" ")) }
+
+// No riddle is under two places, even at another level.
+pub spec fn riddles_have_one_answer(places: [Place]) -> Bool {
+  every i, here in places {
+    every j, there in places {
+      every one in here.riddles {
+        every other in there.riddles { i == j or wording(one.lines) != wording(other.lines) }
+      }
+    }
+  }
 }
 
 // The level of the hardest riddle here that the team can read, or none if it can't read any.

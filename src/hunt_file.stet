@@ -1,7 +1,7 @@
 // Reads the file in which parents describe a hunt. README.md gives its format.
 import unicode
 import ./grounds { Grounds, PlaceId, Seconds, Walk }
-import ./hunt { Hunt, Level, Pace, Place, Riddle, Team }
+import ./hunt { Hunt, Level, Pace, Place, Riddle, Team, riddles_have_one_answer, wording }
 import ./outline { Entry, Mistake, Section, allow_only, single }
 import ./times
 
@@ -79,6 +79,10 @@ type Survey {
   sight_lines: List<(PlaceId, PlaceId)> = [],
   answers: Map<Text, PlaceId> = Map(),  // by each riddle's wording
 }
+  // Every riddle so far is on record, so a second place can't be given it.
+  claim every id, place in @places {
+    every riddle in place.riddles { @answers.get(wording(riddle.lines)) == id }
+  }
 
 fn Survey.other_place(self, here: PlaceId, entry: Entry, name: Str) -> PlaceId {
   other = @names.place(entry, name)
@@ -100,7 +104,7 @@ fn Survey.add_walk(edit self, from: PlaceId, entry: Entry, name: Str) {
 
 fn Survey.read_riddle(edit self, here: PlaceId, entry: Entry, level: Str) -> Riddle {
   lines = entry.value.split_text(" / ").map(line => "{line}")
-  answer = @answers.get_or_insert(unicode.name_key(lines.join(" ")), here)
+  answer = @answers.get_or_insert(wording(lines), here)
   if answer != here {
     fail entry.mistake("{@places[answer].name} has this riddle too, so it would lead two ways")
   }
@@ -135,6 +139,8 @@ fn Survey.add_place(edit self, section: Section) {
 }
 
 pub fn read(text: Str) -> Hunt {
+  claim if succeeds { riddles_have_one_answer(result.places) }
+
   file = outline.read(text)
   allow_only(file.top, top_keys.map(key => key[..]), "The top of the file")
 

@@ -46,6 +46,13 @@ test "one riddle can't have two answers" {
   expect refusal(small + "\nriddle 2: Four legs") == "accepted"
 }
 
+test "a riddle is the same one wherever its lines break, and however its accents are typed" {
+  two_ways = "Swing has this riddle too, so it would lead two ways"
+  expect refusal(small + "\nriddle 1: Up / I go, down / I go") == "12: {two_ways}"
+  expect refusal(small.replace("Up I go, / down I go", "Caf\u{e9}") + "\nriddle 1: CAFE\u{301}")
+    == "12: {two_ways}"
+}
+
 test "a walk can be given from both ends, if they agree" {
   expect refusal(small.replace("place: Table", "walk to Door: 20s\nplace: Table")) == "accepted"
   expect refusal(small + "\nwalk to Swing: 59s")

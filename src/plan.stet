@@ -1,7 +1,7 @@
 // A set of trails that keeps every rule. Only a Plan is ever printed, and only `make` builds one,
 // so a slip in the search can't reach the party.
 import ./grounds { PlaceId }
-import ./hunt { Hunt, Riddle }
+import ./hunt { Hunt, Riddle, riddles_have_one_answer, wording }
 import ./trail { Leg, Trail, has_right_riddle, is_timed, is_unbroken }
 
 pub type BrokenRule = no_riddle | repeats_place | spoils_cake | shares_stop | uneven
@@ -17,6 +17,11 @@ pub type Plan { pub readonly hunt: Hunt, pub readonly trails: List<Trail> }
     every leg in each.legs { has_right_riddle(@hunt, each.team, leg) }
   }
 
+  // No clue could send a team anywhere else.
+  claim every each in @trails {
+    every leg in each.legs { leads_one_way(@hunt, leg) }
+  }
+
   // No trail visits a place twice, or gives the cake away early.
   claim every each in @trails { never_returns(@hunt, each.legs) }
   claim every each in @trails { keeps_cake_secret(@hunt, each) }
@@ -29,6 +34,16 @@ pub type Plan { pub readonly hunt: Hunt, pub readonly trails: List<Trail> }
   claim every one in @trails {
     every other in @trails { one.finish() - other.finish() <= @hunt.finish_within }
   }
+
+// No other place has a riddle with the clue's lines, or one that sounds the same.
+spec fn leads_one_way(hunt: Hunt, leg: Leg) -> Bool {
+  every id, place in hunt.places {
+    every riddle in place.riddles {
+      id == leg.to
+        or (riddle.lines != leg.riddle.lines and wording(riddle.lines) != wording(leg.riddle.lines))
+    }
+  }
+}
 
 spec fn never_returns(hunt: Hunt, legs: [Leg]) -> Bool {
   every i, leg in legs {
@@ -92,6 +107,7 @@ fn share_a_stop(hunt: Hunt, one: Trail, other: Trail) -> Bool {
 // `stops` has a list of stops for each team.
 pub fn make(hunt: Hunt, stops: [List<PlaceId>]) -> Plan {
   require stops.size == hunt.teams.size
+  proved require riddles_have_one_answer(hunt.places)
 
   var trails = List<Trail>(), given = List<Riddle>()
   for index, team in hunt.teams {
