@@ -41,15 +41,25 @@ pub data Hunt {
 // What a child hears when it's read out, which is the same whatever its case and line breaks.
 pub fn wording(lines: [Text]) -> Text { unicode.name_key(lines.join(" ")) }
 
-// No riddle is under two places, even at another level.
-pub spec fn riddles_have_one_answer(places: [Place]) -> Bool {
+// No riddle is under two places, at any level. The lines are compared as well as their wording, so
+// that this still says something if `wording` is wrong.
+spec fn riddles_have_one_answer(places: [Place]) -> Bool {
   every i, here in places {
     every j, there in places {
       every one in here.riddles {
-        every other in there.riddles { i == j or wording(one.lines) != wording(other.lines) }
+        every other in there.riddles {
+          i == j or (one.lines != other.lines and wording(one.lines) != wording(other.lines))
+        }
       }
     }
   }
+}
+
+// A riddle means one place, and a name on the printout means one team or one place.
+pub spec fn Hunt.is_unambiguous(self) -> Bool {
+  riddles_have_one_answer(@places)
+    and @teams.all_distinct(team => team.name)
+    and @places.all_distinct(place => place.name)
 }
 
 // The level of the hardest riddle here that the team can read, or none if it can't read any.

@@ -1,7 +1,7 @@
 // Reads the file in which parents describe a hunt. README.md gives its format.
 import unicode
 import ./grounds { Grounds, PlaceId, Seconds, Walk }
-import ./hunt { Hunt, Level, Pace, Place, Riddle, Team, riddles_have_one_answer, wording }
+import ./hunt { Hunt, Level, Pace, Place, Riddle, Team, wording }
 import ./outline { Entry, Mistake, Section, allow_only, single }
 import ./times
 
@@ -30,6 +30,8 @@ fn read_level(entry: Entry, text: Str) -> Level {
 type Names { positions: Map<Text, Size> }
 
 fn Names.new(sections: [Section]) -> Names {
+  claim if succeeds { sections.all_distinct(section => section.heading.value) }
+
   var positions = Map<Text, Size>()
   for position, section in sections {
     heading = section.heading
@@ -51,6 +53,8 @@ fn Names.place(self, entry: Entry, name: Str) -> PlaceId {
 }
 
 fn read_team(section: Section, usual_clue_time: Seconds) -> Team {
+  claim if succeeds { result.name == section.heading.value }
+
   entries = section.entries
   allow_only(entries, ["reading level", "pace", "clue time"], "A team")
 
@@ -113,6 +117,12 @@ fn Survey.read_riddle(edit self, here: PlaceId, entry: Entry, level: Str) -> Rid
 }
 
 fn Survey.add_place(edit self, section: Section) {
+  claim if succeeds {
+    @places.size == old @places.size + 1
+      and @places[@places.size - 1].name == section.heading.value
+      and every id, place in old @places { @places[id].name == place.name }
+  }
+
   here = @places.size
   var place = Place { name: section.heading.value }
   if place.name.has(',') or place.name.has(':') {
@@ -139,13 +149,18 @@ fn Survey.add_place(edit self, section: Section) {
 }
 
 pub fn read(text: Str) -> Hunt {
-  claim if succeeds { riddles_have_one_answer(result.places) }
+  claim if succeeds { result.is_unambiguous() }
 
   file = outline.read(text)
   allow_only(file.top, top_keys.map(key => key[..]), "The top of the file")
 
   var survey = Survey { names: Names(file.places) }
-  for section in file.places { survey.add_place(section) }
+  for at, section in file.places {
+    invariant survey.places.size == at
+    invariant every id in 0..at { survey.places[id].name == file.places[id].heading.value }
+
+    survey.add_place(section)
+  }
 
   start_entry = single(file.top, "start") else fail missing(`the top needs a "start: PLACE" line`)
   cake_entry = single(file.top, "cake") else fail missing(`the top needs a "cake: PLACE" line`)

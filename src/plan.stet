@@ -1,7 +1,7 @@
 // A set of trails that keeps every rule. Only a Plan is ever printed, and only `make` builds one,
 // so a slip in the search can't reach the party.
 import ./grounds { PlaceId }
-import ./hunt { Hunt, Riddle, riddles_have_one_answer, wording }
+import ./hunt { Hunt, Riddle, wording }
 import ./trail { Leg, Trail, has_right_riddle, is_timed, is_unbroken }
 
 pub type BrokenRule = no_riddle | repeats_place | spoils_cake | shares_stop | uneven
@@ -10,6 +10,10 @@ pub type Plan { pub readonly hunt: Hunt, pub readonly trails: List<Trail> }
   // Every team has one trail.
   claim @trails.size == @hunt.teams.size
     and every i, each in @trails { each.team == @hunt.teams[i] }
+
+  // An envelope is known by its team's name and its place's, so no two of either are the same.
+  claim @trails.all_distinct(each => each.team.name)
+  claim @hunt.places.all_distinct(place => place.name)
 
   // Each clue leads to the team's next stop, and the team can read it.
   claim every each in @trails { is_unbroken(@hunt, each.legs) }
@@ -107,7 +111,7 @@ fn share_a_stop(hunt: Hunt, one: Trail, other: Trail) -> Bool {
 // `stops` has a list of stops for each team.
 pub fn make(hunt: Hunt, stops: [List<PlaceId>]) -> Plan {
   require stops.size == hunt.teams.size
-  proved require riddles_have_one_answer(hunt.places)
+  proved require hunt.is_unambiguous()
 
   var trails = List<Trail>(), given = List<Riddle>()
   for index, team in hunt.teams {

@@ -1,6 +1,6 @@
 // Plans a hunt, and tells the parents what stands in the way or isn't as they wished.
 import ./flaws { Flaw }
-import ./hunt { Hunt, riddles_have_one_answer }
+import ./hunt { Hunt }
 import ./plan { Plan }
 import ./search
 import ./times { stopwatch }
@@ -45,7 +45,7 @@ fn remedy(flaw: Flaw) -> Text? {
 }
 
 pub fn plan_hunt(hunt: Hunt, seed: Int) -> Plan {
-  proved require riddles_have_one_answer(hunt.places)
+  proved require hunt.is_unambiguous()
 
   check_riddles(hunt)
 
