@@ -30,6 +30,12 @@ pub type Plan { pub readonly hunt: Hunt, pub readonly trails: List<Trail> }
   claim every each in @trails { never_returns(@hunt, each.legs) }
   claim every each in @trails { keeps_cake_secret(@hunt, each) }
 
+  // So a team finds each of its clues at a different place, and none at the cake.
+  claim every each in @trails { each.legs.all_distinct(leg => leg.from) }
+  claim every each in @trails {
+    every leg in each.legs { leg.from != @hunt.cake }
+  }
+
   // At the expected pace, no two teams share a stop, and all finish at about the same time.
   claim every each in @trails { is_timed(@hunt, each.team, each.legs) }
   claim every j, other in @trails {

@@ -20,20 +20,62 @@ pub fn Setup.walking_time(self) -> Int {
   @stations.sum(station => station.walk_seconds) + @seconds_to_cake
 }
 
-spec fn holds_clue(envelopes: [Envelope], trail: Trail, leg: Leg) -> Bool {
-  any envelope in envelopes { envelope.team == trail.team.name and envelope.leg == leg }
+// The envelope holds the trail's clue at `index`, and its label says so.
+spec fn is_clue(envelope: Envelope, trail: Trail, index: Int) -> Bool {
+  0 <= index < trail.legs.size
+    and envelope.team == trail.team.name
+    and envelope.leg == trail.legs[index]
+    and envelope.number == index + 1
+    and envelope.clue_count == trail.legs.size
+}
+
+spec fn holds_clue(envelopes: [Envelope], trail: Trail, index: Int) -> Bool {
+  any envelope in envelopes { is_clue(envelope, trail, index) }
+}
+
+spec fn is_a_clue_of(envelope: Envelope, trails: [Trail]) -> Bool {
+  any trail in trails { is_clue(envelope, trail, envelope.number - 1) }
+}
+
+// No two are for the same team at the same place.
+spec fn have_no_double(envelopes: [Envelope]) -> Bool {
+  every j, later in envelopes {
+    every i in 0..j {
+      envelopes[i].team != later.team or envelopes[i].leg.from != later.leg.from
+    }
+  }
 }
 
 fn envelopes_of(trails: [Trail]) -> List<Envelope> {
+  proved require trails.all_distinct(trail => trail.team.name)
+  proved require every trail in trails { trail.legs.all_distinct(leg => leg.from) }
+
   claim every trail in trails {
-    every leg in trail.legs { holds_clue(result, trail, leg) }
+    every index in 0..trail.legs.size { holds_clue(result, trail, index) }
   }
 
+  claim every envelope in result { is_a_clue_of(envelope, trails) }
+  claim have_no_double(result)
   claim result.size == trails.sum(trail => trail.legs.size)
 
   var envelopes = List<Envelope>()
-  for trail in trails {
+  for at, trail in trails {
+    invariant have_no_double(envelopes)
+    invariant every envelope in envelopes {
+      every later in at..trails.size { envelope.team != trails[later].team.name }
+    }
+
     for index, leg in trail.legs {
+      invariant have_no_double(envelopes)
+      invariant every envelope in envelopes {
+        every later in at + 1..trails.size { envelope.team != trails[later].team.name }
+      }
+
+      invariant every envelope in envelopes {
+        envelope.team != trail.team.name
+          or every later in index..trail.legs.size { envelope.leg.from != trail.legs[later].from }
+      }
+
       envelopes.push(Envelope {
         team: trail.team.name,
         number: index + 1,
@@ -79,15 +121,24 @@ fn find_detour(grounds: Grounds, way: [PlaceId], last: PlaceId) -> (Int, Int)? {
 }
 
 fn stations_for(hunt: Hunt, envelopes: [Envelope]) -> List<Station> {
-  // The walk comes to each envelope's place, and comes to no place twice.
-  claim every envelope in envelopes { result.any(station => station.place == envelope.leg.from) }
+  // The walk takes each envelope to its place, and comes to no place twice or for nothing.
+  claim every envelope in envelopes {
+    result.any(station => station.place == envelope.leg.from and station.envelopes.has(envelope))
+  }
+
   claim every j, station in result {
     every i in 0..j { result[i].place != station.place }
   }
 
+  claim every station in result { station.envelopes.size > 0 }
+
   // Each place gets the envelopes that belong there, and no others.
   claim every station in result {
     station.envelopes == envelopes.filter(envelope => envelope.leg.from == station.place)
+  }
+
+  claim if have_no_double(envelopes) {
+    every station in result { have_no_double(station.envelopes) }
   }
 
   // The start is one of these, and comes first, since it's the nearest to itself.
@@ -103,15 +154,35 @@ fn stations_for(hunt: Hunt, envelopes: [Envelope]) -> List<Station> {
 pub fn walk(made: Plan) -> Setup {
   // No team comes to a stop and finds that its next clue isn't there.
   claim every trail in made.trails {
-    every leg in trail.legs {
+    every index, leg in trail.legs {
       any station in result.stations {
-        station.place == leg.from and holds_clue(station.envelopes, trail, leg)
+        station.place == leg.from and holds_clue(station.envelopes, trail, index)
       }
     }
   }
 
+  // There's no stray envelope. Each is one of those clues, in its own place and rightly labeled.
+  claim every station in result.stations {
+    every envelope in station.envelopes {
+      envelope.leg.from == station.place and is_a_clue_of(envelope, made.trails)
+    }
+  }
+
+  // No place is listed twice, and no team finds two envelopes at one. So no clue is hidden twice.
+  claim result.stations.all_distinct(station => station.place)
+  claim every station in result.stations {
+    station.envelopes.all_distinct(envelope => envelope.team)
+  }
+
+  // The parents aren't sent anywhere for nothing, and hide nothing with the cake.
+  claim every station in result.stations {
+    station.envelopes.size > 0 and station.place != made.hunt.cake
+  }
+
   hunt = made.hunt
-  stations = stations_for(hunt, envelopes_of(made.trails))
+  envelopes = envelopes_of(made.trails)
+  stations = stations_for(hunt, envelopes)
+  prove every envelope in envelopes { envelope.leg.from != hunt.cake }
   last = stations[stations.size - 1].place
   Setup { stations, seconds_to_cake: hunt.grounds.seconds(last, hunt.cake) }
 }
