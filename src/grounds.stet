@@ -13,7 +13,19 @@ pub data Walk { from: PlaceId, to: PlaceId, seconds: Seconds }
 // No chain of walks leads to `place` from the start.
 pub data CutOff { place: PlaceId }
 
-pub type Grounds { quickest: List<List<Int>>, in_sight: List<List<PlaceId>> }
+pub type Grounds {
+  pub readonly sight_lines: List<(PlaceId, PlaceId)>,
+  quickest: List<List<Int>>,
+  in_sight: List<List<PlaceId>>,
+}
+  claim every here, seen in @in_sight {
+    every there: PlaceId { seen.has(there) == are_in_sight(@sight_lines, here, there) }
+  }
+
+// The parents listed one of the places under the other's "sees".
+pub spec fn are_in_sight(sight_lines: [(PlaceId, PlaceId)], one: Int, other: Int) -> Bool {
+  any (a, b) in sight_lines { (a == one and b == other) or (a == other and b == one) }
+}
 
 pub fn Grounds.new(
   place_count: Size,
@@ -22,6 +34,7 @@ pub fn Grounds.new(
   sight_lines: [(PlaceId, PlaceId)],
 ) -> Grounds {
   require start < place_count
+  claim if succeeds { result.sight_lines == sight_lines }
 
   edges = walks.map(walk => (Int(walk.from), Int(walk.to)))
   network = graph.Network.undirected(place_count, edges) else panic("a walk joins known places")
@@ -37,13 +50,28 @@ pub fn Grounds.new(
     List.filled_by(place_count, to => paths.cost(to) else panic("the start joins every place"))
   })
 
+  Grounds { sight_lines, quickest, in_sight: views(place_count, sight_lines) }
+}
+
+// Lists the places that can be seen from each place.
+fn views(place_count: Size, sight_lines: [(PlaceId, PlaceId)]) -> List<List<PlaceId>> {
+  claim every here, seen in result {
+    every there: PlaceId { seen.has(there) == are_in_sight(sight_lines, here, there) }
+  }
+
   var in_sight = List.filled(place_count, List<PlaceId>())
-  for (one, other) in sight_lines {
+  for at, (one, other) in sight_lines {
+    invariant every here, seen in in_sight {
+      every there: PlaceId {
+        seen.has(there) == are_in_sight(sight_lines[..at], here, there)
+      }
+    }
+
     in_sight[one].push_unique(other)
     in_sight[other].push_unique(one)
   }
 
-  Grounds { quickest, in_sight }
+  in_sight
 }
 
 // The time of the quickest way, at a normal pace.
@@ -54,4 +82,10 @@ pub fn Grounds.passes(self, from: PlaceId, to: PlaceId, via: PlaceId) -> Bool {
   @seconds(from, via) + @seconds(via, to) <= @seconds(from, to)
 }
 
-pub fn Grounds.seen_from(self, place: PlaceId) -> [PlaceId] { @in_sight[place] }
+pub fn Grounds.seen_from(self, place: PlaceId) -> [PlaceId] {
+  claim every other: PlaceId {
+    result.has(other) == are_in_sight(@sight_lines, place, other)
+  }
+
+  @in_sight[place]
+}

@@ -1,6 +1,6 @@
 // A set of trails that keeps every rule. Only a Plan is ever printed, and only `make` builds one,
 // so a slip in the search can't reach the party.
-import ./grounds { PlaceId }
+import ./grounds { PlaceId, are_in_sight }
 import ./hunt { Hunt, Riddle, wording }
 import ./trail { Leg, Trail, has_right_riddle, is_timed, is_unbroken }
 
@@ -66,7 +66,7 @@ spec fn never_returns(hunt: Hunt, legs: [Leg]) -> Bool {
 spec fn keeps_cake_secret(hunt: Hunt, trail: Trail) -> Bool {
   every leg in trail.legs[..trail.legs.size - 1] {
     leg.to != hunt.cake
-      and not hunt.grounds.seen_from(hunt.cake).has(leg.to)
+      and not are_in_sight(hunt.grounds.sight_lines, leg.to, hunt.cake)
       and hunt.grounds.seconds(leg.from, hunt.cake) + hunt.grounds.seconds(hunt.cake, leg.to)
         > hunt.grounds.seconds(leg.from, leg.to)
   }
