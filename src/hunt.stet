@@ -81,5 +81,14 @@ pub fn Hunt.possible_stops(self, team: Team) -> List<PlaceId> {
 }
 
 pub fn Hunt.walking_time(self, team: Team, from: PlaceId, to: PlaceId) -> Int {
+  // It's the quickest way's time, half as long again if slow and three quarters if fast, rounded
+  // up.
+  spec normal = @grounds.seconds(from, to)
+  claim match team.pace {
+    :slow => 2 * (result - 1) < 3 * normal <= 2 * result
+    :normal => result == normal
+    :fast => 4 * (result - 1) < 3 * normal <= 4 * result
+  }
+
   (@grounds.seconds(from, to) * team.pace.percent_of_time).ceil_div(100)
 }
