@@ -33,6 +33,10 @@ pub spec data Way { steps: List<Walk> }
 
 pub spec fn Way.seconds(self) -> Int { @steps.sum(step => step.seconds) }
 
+pub spec fn Way.comes_to(self, place: Int) -> Bool {
+  any step in @steps { step.to == place }
+}
+
 // The parents listed this walk, in one direction or the other.
 spec fn is_listed(walks: [Walk], step: Walk) -> Bool {
   any walk in walks {
@@ -58,6 +62,17 @@ pub spec fn is_quickest_time(walks: [Walk], from: Int, to: Int, seconds: Int) ->
 
   (any way: Way { is_way(walks, way, from, to) and way.seconds() == seconds }) and every way: Way {
     if is_way(walks, way, from, to) { way.seconds() >= seconds }
+  }
+}
+
+// One of the quickest ways begins at `via` or comes to it.
+pub spec fn may_pass(walks: [Walk], from: Int, to: Int, via: Int) -> Bool {
+  opaque
+
+  any way: Way {
+    is_way(walks, way, from, to)
+      and is_quickest_time(walks, from, to, way.seconds())
+      and (via == from or way.comes_to(via))
   }
 }
 
@@ -150,6 +165,10 @@ pub fn Grounds.seconds(self, from: PlaceId, to: PlaceId) -> Int {
 
 // Whether a quickest way goes by `via`. A tie counts, since children may take either way.
 pub fn Grounds.passes(self, from: PlaceId, to: PlaceId, via: PlaceId) -> Bool {
+  claim result == may_pass(@walks, from, to, via) by {
+    passing_adds_no_time(@walks, from, @quickest[from], via, @quickest[via], to)
+  }
+
   @seconds(from, via) + @seconds(via, to) <= @seconds(from, to)
 }
 

@@ -1,6 +1,6 @@
 // A set of trails that keeps every rule. Only a Plan is ever printed, and only `make` builds one,
 // so a slip in the search can't reach the party.
-import ./grounds { PlaceId, are_in_sight }
+import ./grounds { PlaceId, are_in_sight, may_pass }
 import ./hunt { Hunt, Riddle, wording }
 import ./trail { Leg, Trail, has_right_riddle, is_timed, is_unbroken }
 
@@ -61,14 +61,13 @@ spec fn never_returns(hunt: Hunt, legs: [Leg]) -> Bool {
   }
 }
 
-// On the way to a stop, going by the cake would be slower, and the cake can't be seen from the
-// stop.
+// No quickest way to a stop goes by the cake, and the cake can't be seen from the stop. This goes
+// by the walks and sight lines as they were listed, and not by the tables that the code uses.
 spec fn keeps_cake_secret(hunt: Hunt, trail: Trail) -> Bool {
   every leg in trail.legs[..trail.legs.size - 1] {
     leg.to != hunt.cake
       and not are_in_sight(hunt.grounds.sight_lines, leg.to, hunt.cake)
-      and hunt.grounds.seconds(leg.from, hunt.cake) + hunt.grounds.seconds(hunt.cake, leg.to)
-        > hunt.grounds.seconds(leg.from, leg.to)
+      and not may_pass(hunt.grounds.walks, leg.from, leg.to, hunt.cake)
   }
 }
 

@@ -79,3 +79,82 @@ proof fn time_is_quickest(walks: [Walk], from: Int, times: [Int], to: Int) {
     no_way_is_quicker(walks, from, times, way, to)
   }
 }
+
+proof fn ways_join(walks: [Walk], first: Way, second: Way, from: Int, via: Int, to: Int) {
+  require is_way(walks, first, from, via), is_way(walks, second, via, to)
+  decreases second.steps.size
+  claim is_way(walks, Way { steps: first.steps + second.steps }, from, to)
+  claim via == from or Way { steps: first.steps + second.steps }.comes_to(via)
+
+  if second.steps.last() is some(last) {
+    shorter = Way { steps: second.steps[..second.steps.size - 1] }
+    ways_join(walks, first, shorter, from, via, last.from)
+    joined = first.steps + second.steps
+    prove joined[..joined.size - 1] == first.steps + shorter.steps
+  }
+}
+
+// A way by `via` takes at least the time to it and the time from it.
+proof fn no_way_by_is_quicker(
+  walks: [Walk],
+  from: Int,
+  times: [Int],
+  via: Int,
+  onward: [Int],
+  way: Way,
+  to: Int,
+) {
+  require are_settled(walks, from, times), are_settled(walks, via, onward)
+  require is_way(walks, way, from, to), via == from or way.comes_to(via)
+  decreases way.steps.size
+  claim via < times.size and 0 <= to < onward.size and way.seconds() >= times[via] + onward[to]
+
+  no_way_is_quicker(walks, from, times, way, to)
+  if to != via and way.steps.last() is some(last) {
+    shorter = Way { steps: way.steps[..way.steps.size - 1] }
+    no_way_by_is_quicker(walks, from, times, via, onward, shorter, last.from)
+  }
+}
+
+proof fn passing_adds_no_time(
+  walks: [Walk],
+  from: Int,
+  times: [Int],
+  via: Int,
+  onward: [Int],
+  to: Int,
+) {
+  require are_settled(walks, from, times), are_settled(walks, via, onward)
+  require via < times.size, 0 <= to < times.size, to < onward.size
+  claim may_pass(walks, from, to, via) == (times[via] + onward[to] <= times[to])
+
+  time_is_quickest(walks, from, times, to)
+  if times[via] + onward[to] <= times[to] {
+    some_way_takes_the_time(walks, from, times, via)
+    some_way_takes_the_time(walks, via, onward, to)
+    prove every first: Way {
+      every second: Way {
+        if is_way(walks, first, from, via)
+            and first.seconds() == times[via]
+            and is_way(walks, second, via, to)
+            and second.seconds() == onward[to] {
+          may_pass(walks, from, to, via)
+        }
+      }
+    } by {
+      joined = Way { steps: first.steps + second.steps }
+      ways_join(walks, first, second, from, via, to)
+      no_way_is_quicker(walks, from, times, joined, to)
+      prove joined.seconds() == times[to]
+    }
+  } else {
+    prove every way: Way {
+      if is_way(walks, way, from, to) and (via == from or way.comes_to(via)) {
+        not is_quickest_time(walks, from, to, way.seconds())
+      }
+    } by {
+      no_way_by_is_quicker(walks, from, times, via, onward, way, to)
+      some_way_takes_the_time(walks, from, times, to)
+    }
+  }
+}
