@@ -2,7 +2,7 @@
 // so a slip in the search can't reach the party.
 import ./grounds { PlaceId, are_in_sight, may_pass }
 import ./hunt { Hunt, Riddle, wording }
-import ./trail { Leg, Trail, has_right_riddle, is_timed, is_unbroken }
+import ./trail { Leg, Trail, has_right_riddle, has_stops, is_timed, is_unbroken }
 
 pub type BrokenRule = no_riddle | repeats_place | spoils_cake | shares_stop | uneven
 
@@ -44,6 +44,32 @@ pub type Plan { pub readonly hunt: Hunt, pub readonly trails: List<Trail> }
   claim every one in @trails {
     every other in @trails { one.finish() - other.finish() <= @hunt.finish_within }
   }
+
+// A team is at a stop from the second that it arrives to the second that it has solved its clue.
+spec fn is_at(trail: Trail, place: PlaceId, second: Int) -> Bool {
+  any leg in trail.legs {
+    leg.to == place and leg.arrives <= second <= leg.arrives + trail.team.clue_time
+  }
+}
+
+// Whatever the gap, there's no second at which two teams are at one stop.
+pub proof fn teams_never_meet(plan: Plan, one: Size, other: Size, place: PlaceId, second: Int) {
+  require one < plan.trails.size, other < plan.trails.size, one != other, place != plan.hunt.cake
+  claim not (is_at(plan.trails[one], place, second) and is_at(plan.trails[other], place, second))
+}
+
+// No team gets to the cake more than `finish_within` after another. This doesn't
+// use `Trail.finish`, as the check and the claim above both do.
+pub proof fn no_team_is_left_behind(plan: Plan, one: Trail, other: Trail) {
+  require plan.trails.has(one), plan.trails.has(other)
+  claim every a in one.legs {
+    every b in other.legs {
+      if a.to == plan.hunt.cake and b.to == plan.hunt.cake {
+        b.arrives <= a.arrives + plan.hunt.finish_within
+      }
+    }
+  }
+}
 
 // No other place has a riddle with the clue's lines, or one that sounds the same.
 spec fn leads_one_way(hunt: Hunt, leg: Leg) -> Bool {
@@ -117,6 +143,11 @@ fn share_a_stop(hunt: Hunt, one: Trail, other: Trail) -> Bool {
 pub fn make(hunt: Hunt, stops: [List<PlaceId>]) -> Plan {
   require stops.size == hunt.teams.size
   proved require hunt.is_unambiguous()
+
+  // The rules are kept for the hunt that was given, and for the stops that were asked for.
+  claim if succeeds {
+    identical(result.hunt, hunt) and every i, each in result.trails { has_stops(each, stops[i]) }
+  }
 
   var trails = List<Trail>(), given = List<Riddle>()
   for index, team in hunt.teams {

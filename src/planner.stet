@@ -46,6 +46,7 @@ fn remedy(flaw: Flaw) -> Text? {
 
 pub fn plan_hunt(hunt: Hunt, seed: Int) -> Plan {
   proved require hunt.is_unambiguous()
+  claim if succeeds { identical(result.hunt, hunt) }
 
   check_riddles(hunt)
 

@@ -21,6 +21,10 @@ pub spec fn is_unbroken(hunt: Hunt, legs: [Leg]) -> Bool {
     and every i in 1..legs.size { legs[i].from == legs[i - 1].to }
 }
 
+pub spec fn has_stops(trail: Trail, stops: [PlaceId]) -> Bool {
+  trail.legs.size == stops.size + 1 and every i, stop in stops { trail.legs[i].to == stop }
+}
+
 // The riddle is one that the parents wrote about the next stop, and the team can read it.
 pub spec fn has_right_riddle(hunt: Hunt, team: Team, leg: Leg) -> Bool {
   leg.to < hunt.places.size
@@ -56,6 +60,7 @@ fn pick_riddle(riddles: [Riddle], team: Team, given: [Riddle]) -> Riddle? {
 pub fn lay(hunt: Hunt, team: Team, stops: [PlaceId], given: [Riddle]) -> Trail? {
   claim if result is some(trail) {
     trail.team == team
+      and has_stops(trail, stops)
       and is_unbroken(hunt, trail.legs)
       and is_timed(hunt, team, trail.legs)
       and every leg in trail.legs { has_right_riddle(hunt, team, leg) }
@@ -65,6 +70,7 @@ pub fn lay(hunt: Hunt, team: Team, stops: [PlaceId], given: [Riddle]) -> Trail? 
   places = stops + [hunt.cake]
   for at, to in places {
     invariant legs.size == at
+    invariant every i in 0..at { legs[i].to == places[i] }
     invariant from == if at == 0 { hunt.start } else { places[at - 1] }
     invariant at == 0 or (legs[0].from == hunt.start and legs[at - 1].to == from)
     invariant every i in 1..at { legs[i].from == legs[i - 1].to }
