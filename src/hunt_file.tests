@@ -55,7 +55,7 @@ test "a riddle is the same one wherever its lines break, and however its accents
 
 test "a walk can be given from both ends, if they agree" {
   expect refusal(small.replace("place: Table", "walk to Door: 20s\nplace: Table")) == "accepted"
-  expect refusal(small + "\nwalk to Swing: 59s")
+  expect refusal(small + "\nwalk to Swing: " + each("59s", "61s"))
     == "12: this walk is already given as 60s, and it's the same both ways"
 }
 
@@ -69,7 +69,9 @@ test "mistakes in a place" {
     == `12: "riddle" isn't known here. A place can have: hide, sees, walk to PLACE, riddle LEVEL`
   expect refusal(small + "\nplace: SWING")
     == "12: there's already a place with this name, on line 7"
-  expect refusal(small + "\nplace: A, B") == "12: a place's name can't have a comma or a colon"
+  expect refusal(small + "\nhide: on it\nhide: under it") == `13: "hide" is already on line 12`
+  expect refusal(small + "\nplace: " + each("A, B", "A: B"))
+    == "12: a place's name can't have a comma or a colon"
   expect refusal(small + "\nplace: Pond") == `12: no "walk to" lines join this place to the start`
 }
 
@@ -78,6 +80,8 @@ test "mistakes in a team" {
   expect refusal(small + "\nteam: Blue") == `12: this team needs a line such as "reading level: 2"`
   expect refusal(small + "\nteam: Blue\nreading level: 1\npace: brisk")
     == "14: a pace is slow, normal or fast"
+  expect refusal(small + "\nteam: Blue\nreading level: 1\npase: slow")
+    == `14: "pase" isn't known here. A team can have: reading level, pace, clue time`
   expect refusal(small.replace("team: Red\nreading level: 1", ""))
     == `0: there's no "team: NAME" line`
 }
@@ -88,6 +92,97 @@ test "mistakes at the top" {
   expect refusal(small.replace("cake: table", "cake: Door"))
     == "2: the cake can't be where the teams start"
   expect refusal("minutes: 30\n" + small).starts_with(`1: "minutes" isn't known here`)
+}
+
+test "the place that's reported as cut off is apart from the start, wherever that's listed" {
+  expect refusal(small.replace("place: Door", "place: Pond\nplace: Door"))
+    == `5: no "walk to" lines join this place to the start`
+}
+
+const place_count = 5
+
+type LineCount = Int where 1 <= it <= 8
+
+// The places are in a ring, and each has a walk to the next.
+data DrawnPlace {
+  walk: Seconds,
+  sees: [Bool; place_count],
+  has_one_sees_line: Bool,
+  has_spot: Bool,
+  riddles: List<(Level, LineCount)>,
+}
+
+fn name_of(id: Int) -> Text { "Place {id % place_count}" }
+
+fn place_from(id: Int, drawn: DrawnPlace) -> Place {
+  var place = Place { name: name_of(id) }
+  if drawn.has_spot { place.hiding_spot = "spot {id}: on top" }
+  for number, (level, line_count) in drawn.riddles {
+    lines = List.filled_by(line_count, line => "Riddle {id}-{number}, line {line}")
+    place.riddles.push(Riddle { level, lines })
+  }
+
+  place
+}
+
+fn seen_by(id: Int, drawn: DrawnPlace) -> List<Int> {
+  List.filled_by(place_count, other => other).filter(other => other != id and drawn.sees[other])
+}
+
+fn place_section(id: Int, drawn: DrawnPlace) -> Text {
+  place = place_from(id, drawn)
+  var text = "place: {place.name}\nwalk to {name_of(id + 1)}: {drawn.walk}s\n"
+  if place.hiding_spot is some(spot) { text += "hide: {spot}\n" }
+  for riddle in place.riddles {
+    text += "riddle {riddle.level}: {riddle.lines.join(" / ")}\n"
+  }
+
+  seen = seen_by(id, drawn).map(other => name_of(other))
+  separator = if drawn.has_one_sees_line { ", " } else { "\nsees: " }
+  if not seen.is_empty() { text += "sees: {seen.join(separator)}\n" }
+
+  text
+}
+
+type Position = Int where 0 <= it < place_count
+type Offset = Int where 1 <= it < place_count
+
+// The proofs begin with what was read, so this is what ties them to the parents' file.
+test "a hunt that's written out is read back with nothing lost or changed" (
+  places: [DrawnPlace; place_count],
+  teams: [(Level, Pace, Seconds); 3],
+  start: Position,
+  cake_offset: Offset,
+  settings: [Seconds; 3],
+) {
+  cake = (start + cake_offset) % place_count
+  var file = "start: {name_of(start)}\ncake: {name_of(cake)}\n"
+  file += "length: {settings[0]}s\nfinish within: {settings[1]}s\ngap: {settings[2]}s\n"
+  for id, drawn in places { file += place_section(id, drawn) }
+  for id, (level, pace, clue_time) in teams {
+    file += "team: Team {id}\nreading level: {level}\npace: {pace.name}\nclue time: {clue_time}s\n"
+  }
+
+  hunt = read(file)
+  expect hunt.start == start and hunt.cake == cake
+  expect [hunt.length, hunt.finish_within, hunt.gap] == settings
+  expect hunt.teams.size == teams.size
+  for id, (level, pace, clue_time) in teams {
+    expect hunt.teams[id] == Team { name: "Team {id}", level, pace, clue_time }
+  }
+
+  expect hunt.places.size == place_count and hunt.grounds.walks.size == place_count
+  for id, drawn in places {
+    expect hunt.places[id] == place_from(id, drawn)
+    expect hunt.grounds.walks.has(Walk {
+      from: id,
+      to: (id + 1) % place_count,
+      seconds: drawn.walk,
+    })
+
+    expect hunt.grounds.sight_lines.filter(line => line.0 == id).map(line => Int(line.1))
+      == seen_by(id, drawn)
+  }
 }
 
 test "a damaged file is read or refused, and never crashes" (position: u16, size: u8, patch: Text) {
