@@ -35,6 +35,13 @@ test "a long line is wrapped under its first word" {
   expect hanging("- ", "{word} {word}") == "- {word}\n  {word}\n"
 }
 
+type WordSize = Int where 1 <= it <= 100
+
+test "wrapping loses no word, however long the text or the word" (sizes: List<WordSize>) {
+  words = sizes.map(size => "é".repeat(size)) + List.filled(100, "riddle")
+  expect unicode.words(hanging("      ", words.join(" "))).join(" ") == words.join(" ")
+}
+
 test "the setup walk says what goes in every envelope" {
   made = yard_plan()
   expect setup_section(made.hunt, setup.walk(made)) == """

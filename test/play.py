@@ -17,6 +17,7 @@ from printout import Slip, read_page, read_text
 START, CAKE = 0, 1
 PACES = {"slow": 1.5, "normal": 1, "fast": 0.75}
 GAP, FINISH_WITHIN = 30, 120
+VERSE = ["I'm <here>", "& there,", "and up", "and down", 'and "everywhere".']
 
 
 class Garden:
@@ -39,18 +40,20 @@ class Garden:
         self.lookout = others[-1]
         self.sees.add((CAKE, self.lookout))
         self.riddles = {
-            (f"Riddle {p}-{level}", "I'm <here>", "& there")[: 1 + (p + level) % 3]: (p, level)
+            (f"Riddle {p}-{level}", *VERSE[: (p + level) % 6]): (p, level)
             for p in self.places
             for level in (1, 2, 3)
             if p == CAKE or rng.random() < 0.85
         }
+        # Parents list their places in any order, so the start needn't be the first.
+        self.order = rng.sample(self.places, places)
 
     def file(self):
         lines = [f"start: P{START}", f"cake: P{CAKE}", f"length: {self.minutes}m"]
         for name, (level, pace, clue_time) in self.teams.items():
             lines += [f"team: {name}", f"reading level: {level}", f"pace: {pace}"]
             lines += [f"clue time: {clue_time}s"]
-        for p in self.places:
+        for p in self.order:
             lines += [f"place: P{p}"]
             lines += [f"walk to P{b}: {time}s" for (a, b), time in self.walks.items() if a == p]
             lines += [f"sees: P{b}" for a, b in sorted(self.sees) if a == p]
@@ -146,6 +149,7 @@ def play(garden):
             timetable.append((stopwatch(clock), f"P{there}" + " (the cake)" * (there == CAKE)))
             seen.add(there)
             here = there
+        assert len(timetable) > 1, "a trail goes straight to the cake"
         assert trail == (f"{team}: {len(timetable)} clues, reading level {level}", timetable)
         finishes.append(clock)
 

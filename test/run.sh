@@ -10,3 +10,11 @@ test "$(grep -c '(the cake)' first)" = 4
 "$PROGRAM" plan party.txt | cmp - first
 "$PROGRAM" plan party.txt --seed 2 > second
 if cmp -s first second; then echo "the seed made no difference"; exit 1; fi
+
+# A printout that couldn't be written isn't taken for a whole one.
+if [ -c /dev/full ]; then
+  code=0
+  "$PROGRAM" plan party.txt --html > /dev/full 2> error || code=$?
+  test "$code" = 3
+  grep -q 'the output is incomplete' error
+fi
