@@ -12,6 +12,14 @@ test "teams that meet" {
     == ["Red and Blue would meet at Shed.", "Red and Blue both go from Shed to Cake."]
 }
 
+test "teams meet if one comes a second before the gap has passed" {
+  // Red leaves the swing at 130, and Blue gets there at 150.
+  stops: List<List<PlaceId>> = [[swing, shed], [pond, swing]]
+  expect described(yard_with("gap: 10s", "gap: 20s"), stops) == []
+  expect described(yard_with("gap: 10s", "gap: 21s"), stops)
+    == ["Red and Blue would meet at Swing."]
+}
+
 test "teams that finish too far apart" {
   expect described(yard(), [[swing, shed], [pond]]) == ["Red and Blue would finish 1:20 apart."]
 }
@@ -27,10 +35,26 @@ test "a walk in sight of the cake, which is fine on the way to the cake itself" 
     == ["Red may see the cake from Window on the way to Cellar."]
 }
 
+test "a start in sight of the cake isn't held against any trail" {
+  hunt = yard_with("riddle 1: Knock on me", "sees: Cake")
+  expect described(hunt, [[swing], [shed]]) == []
+}
+
 test "teams in sight of each other, but only while both are there" {
   expect described(yard(), [[shed], [pond]])
     == ["Red and Blue can see each other at 1:20, from Shed and Pond."]
   expect described(yard(), [[swing, shed], [pond, swing]]) == []
+}
+
+test "teams aren't in sight of each other if one arrives as the other leaves" {
+  // Red leaves the shed at 140. Blue gets to the pond after two clues and 30 seconds of walking.
+  var hunt = yard_with("within: 1m", "within: 5m")
+  hunt.teams[1].clue_time = 55
+  expect described(hunt, [[shed], [swing, pond]]) == []
+
+  hunt.teams[1].clue_time = 54
+  expect described(hunt, [[shed], [swing, pond]])
+    == ["Red and Blue can see each other at 2:18, from Shed and Pond."]
 }
 
 test "one team on the heels of another" {

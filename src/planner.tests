@@ -1,3 +1,4 @@
+import ./grounds { PlaceId }
 import ./samples { pond, shed, swing, yard, yard_with }
 
 test "a team that can't read any riddle is named, with the riddles that it needs" {
@@ -44,6 +45,15 @@ test "a hunt that's more than a tenth short or long has a warning" {
   expect warning_for("209s") == "You asked for 3:29, but a team finishes at 3:50."
   expect warning_for("256s")
     == "You asked for 4:16, but a team finishes at 3:50. More places or easier riddles would help."
+}
+
+test "the warning is about the team that's furthest from the length" {
+  // Red finishes at 150 seconds, and Blue at 170.
+  stops: List<List<PlaceId>> = [[swing], [shed]]
+  expect length_warning(plan.make(yard_with("length: 4m", "length: 150s"), stops))
+    == "You asked for 2:30, but a team finishes at 2:50."
+  expect length_warning(plan.make(yard_with("length: 4m", "length: 170s"), stops))
+    == "You asked for 2:50, but a team finishes at 2:30. More places or easier riddles would help."
 }
 
 test "flaws that remain are listed, and a long list is cut short" {

@@ -70,7 +70,9 @@ test "in a small yard, a plan is found whenever there is one" (
   reds = all_orders(small.possible_stops(small.teams[0]))
   blues = all_orders(small.possible_stops(small.teams[1]))
   is_possible = reds.any(red => blues.any(blue => is_plan(small, [red, blue])))
-  expect is_plan(small, find_stops(small, seed, changes_per_team: 10_000)) == is_possible
+  found = find_stops(small, seed, changes_per_team: 10_000)
+  expect is_plan(small, found) == is_possible
+  expect found.all(stops => not stops.is_empty())
 }
 
 test "a crowd of teams still gets a hunt of the full length" {

@@ -1,6 +1,6 @@
 import ./grounds { Walk }
 import ./plan
-import ./samples { door, garden, pond, shed, swing, yard }
+import ./samples { door, garden, pond, shed, swing, yard, yard_with }
 import ./search
 
 test "the walk goes from the start to the cake, with each place's envelopes" {
@@ -9,6 +9,12 @@ test "the walk goes from the start to the cake, with each place's envelopes" {
   expect setup.stations.map(station => station.envelopes.map(each => "{each.team} {each.number}"))
     == [["Red 1", "Blue 1"], ["Red 2", "Blue 3"], ["Red 3"], ["Blue 2"]]
   expect setup.walking_time() == 50
+}
+
+test "the walk goes round the way that ends nearer the cake" {
+  hunt = yard_with("walk to Swing: 20s", "walk to Swing: 15s")
+  setup = walk(plan.make(hunt, [[swing, shed], [pond, swing]]))
+  expect setup.stations.map(station => station.place) == [door, pond, shed, swing]
 }
 
 test "every clue is hidden once, at the stop before the one that it leads to" {
