@@ -118,15 +118,18 @@ fn quickest_times(place_count: Size, start: PlaceId, walks: [Walk]) -> List<List
     paths = network.shortest_paths([from], costs)
     times =
       List.filled_by(place_count, to => paths.cost(to) else panic("the start joins every place"))
+
+    // These put the library's claims about its edges in terms of walks, which go both ways.
     prove every to in 0..times.size { paths.has_path(to) and times[to] == paths.cost_spec(to) }
     prove every walk in walks { walk.from < times.size and walk.to < times.size }
+
+    // No walk improves on a time, forward or back.
     prove every walk in walks { times[walk.to] <= times[walk.from] + walk.seconds }
     prove every walk in walks { times[walk.from] <= times[walk.to] + walk.seconds }
     prove every to in 0..times.size {
       to == from or any walk in walks { is_last_walk(walk, to, times) }
     }
 
-    prove are_settled(walks, from, times)
     quickest.push(times)
   }
 

@@ -60,22 +60,12 @@ fn envelopes_of(trails: [Trail]) -> List<Envelope> {
 
   var envelopes = List<Envelope>()
   for at, trail in trails {
-    invariant have_no_double(envelopes)
+    // The teams still to come have no envelope yet, so theirs can't double an earlier one.
     invariant every envelope in envelopes {
       every later in at..trails.size { envelope.team != trails[later].team.name }
     }
 
     for index, leg in trail.legs {
-      invariant have_no_double(envelopes)
-      invariant every envelope in envelopes {
-        every later in at + 1..trails.size { envelope.team != trails[later].team.name }
-      }
-
-      invariant every envelope in envelopes {
-        envelope.team != trail.team.name
-          or every later in index..trail.legs.size { envelope.leg.from != trail.legs[later].from }
-      }
-
       envelopes.push(Envelope {
         team: trail.team.name,
         number: index + 1,

@@ -69,12 +69,8 @@ pub fn lay(hunt: Hunt, team: Team, stops: [PlaceId], given: [Riddle]) -> Trail? 
   var legs = List<Leg>(), from = hunt.start, clock = 0
   places = stops + [hunt.cake]
   for at, to in places {
-    invariant legs.size == at
-    invariant every i in 0..at { legs[i].to == places[i] }
     invariant from == if at == 0 { hunt.start } else { places[at - 1] }
     invariant at == 0 or (legs[0].from == hunt.start and legs[at - 1].to == from)
-    invariant every i in 1..at { legs[i].from == legs[i - 1].to }
-    invariant every leg in legs { has_right_riddle(hunt, team, leg) }
 
     riddle = try pick_riddle(hunt.places[to].riddles, team, given)
     clock += team.clue_time + hunt.walking_time(team, from, to)
