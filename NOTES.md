@@ -10,9 +10,13 @@
   teams get fewer clues.
 - **Is walking past a place a visit?** Only for the cake. A team may walk past any other place,
   including one where it has stopped or will stop.
+- **When are two riddles the same?** I took it to be when they differ only in case, spacing or line
+  breaks. So "Four legs" and "Four legs!" are accepted under two places, though a child would hear
+  one riddle. Ignoring punctuation would also refuse "2 + 3" beside "2 - 3".
 
 ## Rules that must always hold
-1. Every clue sends its team to that team's next stop, and the last one sends it to the cake.
+1. Every clue sends its team to that team's next stop and nowhere else, and the last one sends it to
+   the cake.
 2. No team is sent to the same place twice, or back to the start.
 3. No team stops at the cake, stops in sight of it or walks past it before its last clue.
 4. No team gets a riddle above its reading level.
