@@ -108,3 +108,27 @@ test "a plan is found when only two of sixty pairs of trails keep the rules" {
   small.teams[1].clue_time = 1
   expect is_plan(small, find_stops(small, each(0..5)))
 }
+
+// Four teams want half an hour. The rooms are around the hall, and the quickest way from the hall
+// to the lawn is through the kitchen, where the cake is.
+fn house_file(rooms: Int, garden_spots: Int) -> Text {
+  var file = "start: Hall\ncake: Kitchen\n"
+  for team in 0..4 { file += "team: {team}\nreading level: 1\n" }
+
+  file += "place: Hall\nplace: Kitchen\nwalk to Hall: 10s\nriddle 1: We cook here\n"
+  for room in 0..rooms {
+    file += "place: Room {room}\nwalk to Hall: {10 + room % 5 * 5}s\nriddle 1: Room {room}\n"
+  }
+
+  for spot in 0..garden_spots {
+    file += "place: Spot {spot}\nwalk to Lawn: {10 + spot % 5 * 5}s\nriddle 1: Spot {spot}\n"
+  }
+
+  file + "place: Lawn\nwalk to Kitchen: 10s\n"
+}
+
+test "a garden that's behind the cake doesn't cut short the hunt in the house" {
+  hunt = hunt_file.read(house_file(rooms: 13, garden_spots: 40))
+  stops = find_stops(hunt, each(1..4), changes_per_team: 10_000)
+  expect finishes(hunt, stops).all(finish => 27 * 60 <= finish <= 33 * 60)
+}
