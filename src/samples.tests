@@ -62,6 +62,6 @@ pub fn yard_with(old_line: Str, new_line: Str) -> Hunt {
   hunt_file.read(yard_file.replace(old_line, new_line))
 }
 
-const garden_file: Str = embed "../examples/garden.txt"
+pub const garden_file: Str = embed "../examples/garden.txt"
 
 pub fn garden() -> Hunt { hunt_file.read(garden_file) }

@@ -1,3 +1,5 @@
+import ./grounds { Grounds, Seconds, Walk }
+import ./hunt { Place, Riddle }
 import ./hunt_file
 import ./plan
 import ./samples { garden, yard, yard_with }
@@ -131,4 +133,59 @@ test "a garden that's behind the cake doesn't cut short the hunt in the house" {
   hunt = hunt_file.read(house_file(rooms: 13, garden_spots: 40))
   stops = find_stops(hunt, each(1..4), changes_per_team: 10_000)
   expect finishes(hunt, stops).all(finish => 27 * 60 <= finish <= 33 * 60)
+}
+
+type Unusable = behind_cake | sees_cake | too_hard | no_riddle
+
+fn unusable_place(name: Str, kind: Unusable, walk: Seconds) -> Text {
+  lines = match kind {
+    :behind_cake => "walk to Garage: {walk}s\nriddle 1: {name}"
+    :sees_cake => "walk to Hall: {walk}s\nsees: Garage\nriddle 1: {name}"
+    :too_hard => "walk to Hall: {walk}s\nriddle 9: {name}"
+    :no_riddle => "walk to Hall: {walk}s"
+  }
+
+  "\nplace: {name}\n{lines}"
+}
+
+test "places that no team can be sent to make no difference to the trails" (
+  extras: [(Unusable, Seconds); 4],
+  seed: u8,
+) {
+  var file = "{samples.garden_file}"
+  for id, (kind, walk) in extras { file += unusable_place("Extra {id}", kind, walk) }
+
+  expect find_stops(hunt_file.read(file), seed, changes_per_team: 20)
+    == find_stops(garden(), seed, changes_per_team: 20)
+}
+
+type Spot = Int where 0 <= it < 6
+type Short = Int where 1 <= it <= 4
+
+test "a team's possible stops are just those that some plan has" (
+  links: [(Spot, Short); 5],
+  shortcuts: [(Spot, Spot, Short); 2],
+  is_hard: [Bool; 5],
+  lookout: Spot?,
+) {
+  // Each place is joined to an earlier one. The start is 0 and the cake is 1.
+  var walks = shortcuts.map(((from, to, seconds)) => Walk { from, to, seconds })
+  var small = yard()
+  small.places = [Place { name: "Start" }]
+  for at, (to, seconds) in links {
+    walks.push(Walk { from: at + 1, to: to % (at + 1), seconds })
+    level = if at > 0 and is_hard[at] { 9 } else { 1 }
+    small.places.push(Place { name: "{at}", riddles: [Riddle { level, lines: ["{at}"] }] })
+  }
+
+  var sight_lines = List<(PlaceId, PlaceId)>()
+  if lookout is some(place) { sight_lines.push((place, 1)) }
+
+  small.grounds = Grounds(6, 0, walks, sight_lines)
+  small.start = 0
+  small.cake = 1
+  small.teams.truncate(1)
+
+  trails = all_orders([2, 3, 4, 5]).filter(stops => is_plan(small, [stops]))
+  expect Set.of(small.possible_stops(small.teams[0])) == Set.of(trails.flat_map(stops => stops))
 }
