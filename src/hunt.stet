@@ -69,15 +69,29 @@ pub fn Place.best_level(self, team: Team) -> Level? {
 
 pub fn Hunt.name(self, place: PlaceId) -> Str { @places[place].name }
 
-// The places that the team could be sent to before the cake.
-pub fn Hunt.possible_stops(self, team: Team) -> List<PlaceId> {
-  var stops = List<PlaceId>()
+// The hiding places that are out of the cake's sight, and have a riddle that the team can read.
+pub fn Hunt.suitable_places(self, team: Team) -> List<PlaceId> {
+  var suitable = List<PlaceId>()
   for id, place in @places {
     if id == @start or id == @cake or @grounds.seen_from(@cake).has(id) { continue }
-    if place.best_level(team) is not none { stops.push(id) }
+    if place.best_level(team) is not none { suitable.push(id) }
   }
 
-  stops
+  suitable
+}
+
+// The suitable places that the team can get to without passing the cake, either straight from the
+// start or by way of other stops.
+pub fn Hunt.possible_stops(self, team: Team) -> List<PlaceId> {
+  suitable = @suitable_places(team)
+  var reached = Set<PlaceId>(), to_explore: List<PlaceId> = [@start]
+  while to_explore.pop() is some(from) {
+    for to in suitable {
+      if not @grounds.passes(from, to, via: @cake) and reached.add(to) { to_explore.push(to) }
+    }
+  }
+
+  suitable.filter(place => reached.has(place))
 }
 
 pub fn Hunt.walking_time(self, team: Team, from: PlaceId, to: PlaceId) -> Int {

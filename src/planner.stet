@@ -9,6 +9,7 @@ import ./times { stopwatch }
 pub data NoPlan { lines: List<Text> }
 
 const max_flaws_listed = 8
+const avoid_the_cake = "Add a quicker walk that avoids the cake, or move the cake."
 
 fn describe_flaws(hunt: Hunt, found: [Flaw]) -> List<Text> {
   var lines = found.first_items(max_flaws_listed).map(flaw => flaw.describe(hunt))
@@ -17,7 +18,7 @@ fn describe_flaws(hunt: Hunt, found: [Flaw]) -> List<Text> {
   lines
 }
 
-fn check_riddles(hunt: Hunt) {
+fn check_each_team(hunt: Hunt) {
   var lines = List<Text>()
   for team in hunt.teams {
     riddle = "riddle of level {team.level} or below"
@@ -25,10 +26,12 @@ fn check_riddles(hunt: Hunt) {
       lines.push("{team.name} can't be sent to the cake: {hunt.name(hunt.cake)} needs a {riddle}.")
     }
 
-    if hunt.possible_stops(team).is_empty() {
+    if hunt.suitable_places(team).is_empty() {
       lines.push(
         "{team.name} has no stop to go to: a place out of the cake's sight needs a {riddle}."
       )
+    } else if hunt.possible_stops(team).is_empty() {
+      lines.push("{team.name} would pass the cake on the way to any stop. {avoid_the_cake}")
     }
   }
 
@@ -37,7 +40,7 @@ fn check_riddles(hunt: Hunt) {
 
 fn remedy(flaw: Flaw) -> Text? {
   match flaw {
-    :passes_cake(_, _, _) => "Add a quicker walk that avoids the cake, or move the cake."
+    :passes_cake(_, _, _) => avoid_the_cake
     :shared_stop(_, _, _) => `Add places or easier riddles, or shorten "gap".`
     :uneven(_, _) => `Add places or easier riddles, or lengthen "finish within".`
     :glimpse(_, _, _) | :same_walk(_, _, _) | :in_sight(_, _, _, _) => none
@@ -48,7 +51,7 @@ pub fn plan_hunt(hunt: Hunt, seed: Int) -> Plan {
   proved require hunt.is_unambiguous()
   claim if succeeds { identical(result.hunt, hunt) }
 
-  check_riddles(hunt)
+  check_each_team(hunt)
 
   stops = search.find_stops(hunt, seed)
   broken = flaws.find_all(hunt, stops).filter(flaw => flaw.breaks_a_rule())

@@ -10,6 +10,18 @@ test "a team that can't read any riddle is named, with the riddles that it needs
   }
 }
 
+test "a team whose stops are all behind the cake is told so" {
+  var hunt = yard()
+  for place in [swing, shed] { hunt.places[place].riddles = [] }
+
+  // Red is left with the cellar, and Blue has the pond too.
+  expect plan_hunt(hunt, 1) fails NoPlan {
+    lines: [
+      "Red would pass the cake on the way to any stop. Add a quicker walk that avoids the cake, or move the cake.",
+    ],
+  }
+}
+
 test "when there's no plan, the parents are told what's in the way" {
   var crowded = yard()
   crowded.teams = List.filled(8, crowded.teams[0])

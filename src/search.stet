@@ -38,15 +38,15 @@ type Search {
 }
 
 fn Search.new(hunt: Hunt, aim: Int?) -> Search {
-  var walks = 0
-  for place in 0..hunt.places.size { walks += hunt.grounds.seconds(hunt.start, place) }
+  choices = hunt.teams.map(team => hunt.possible_stops(team))
+  walks = choices.flat_map(stops => stops.map(stop => hunt.grounds.seconds(hunt.start, stop)))
 
   Search {
     hunt,
     aim,
     leg_time: hunt.teams.sum(team => Int(team.clue_time)) / hunt.teams.size
-      + walks / hunt.places.size,
-    choices: hunt.teams.map(team => hunt.possible_stops(team)),
+      + walks.sum() / walks.size,
+    choices,
     is_easy: hunt.teams.map(team => hunt.places.map(place => place.best_level(team) != team.level)),
   }
 }

@@ -131,7 +131,7 @@ fn house_file(rooms: Int, garden_spots: Int) -> Text {
 
 test "a garden that's behind the cake doesn't cut short the hunt in the house" {
   hunt = hunt_file.read(house_file(rooms: 13, garden_spots: 40))
-  stops = find_stops(hunt, each(1..4), changes_per_team: 10_000)
+  stops = find_stops(hunt, each(1..4))
   expect finishes(hunt, stops).all(finish => 27 * 60 <= finish <= 33 * 60)
 }
 
