@@ -135,6 +135,16 @@ test "a garden that's behind the cake doesn't cut short the hunt in the house" {
   expect finishes(hunt, stops).all(finish => 27 * 60 <= finish <= 33 * 60)
 }
 
+// The first room has a side door, so a team that stops there can go on to the garden.
+fn house_with_side_door(rooms: Int, garden_spots: Int) -> Hunt {
+  hunt_file.read(house_file(rooms, garden_spots) + "walk to Room 0: 25s\n")
+}
+
+test "teams take turns at a side door, and don't settle for a few minutes indoors" {
+  hunt = house_with_side_door(rooms: 5, garden_spots: 12)
+  expect finishes(hunt, find_stops(hunt, 4)).all(finish => 27 * 60 <= finish <= 33 * 60)
+}
+
 type Unusable = behind_cake | sees_cake | too_hard | no_riddle
 
 fn unusable_place(name: Str, kind: Unusable, walk: Seconds) -> Text {
