@@ -145,6 +145,13 @@ test "teams take turns at a side door, and don't settle for a few minutes indoor
   expect finishes(hunt, find_stops(hunt, 4)).all(finish => 27 * 60 <= finish <= 33 * 60)
 }
 
+// In each of these, it's much easier to fill the time by breaking a rule than by keeping them all.
+test "a tight house that has room for the full length gets it" {
+  set_time_limit(120s)
+  hunt = house_with_side_door(rooms: each(5..8), garden_spots: each(10, 15, 20))
+  expect finishes(hunt, find_stops(hunt, each(1, 2))).all(finish => 27 * 60 <= finish <= 33 * 60)
+}
+
 type Unusable = behind_cake | sees_cake | too_hard | no_riddle
 
 fn unusable_place(name: Str, kind: Unusable, walk: Seconds) -> Text {
