@@ -69,6 +69,11 @@ pub fn Place.best_level(self, team: Team) -> Level? {
 
 pub fn Hunt.name(self, place: PlaceId) -> Str { @places[place].name }
 
+// Whether a team's finish is within a tenth of the length that was asked for.
+pub fn Hunt.is_about_the_length(self, finish: Int) -> Bool {
+  (finish - @length).abs() * 10 <= @length
+}
+
 // The hiding places that are out of the cake's sight, and have a riddle that the team can read.
 pub fn Hunt.suitable_places(self, team: Team) -> List<PlaceId> {
   var suitable = List<PlaceId>()

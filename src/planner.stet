@@ -70,7 +70,7 @@ fn length_warning(made: Plan) -> Text? {
   wanted = made.hunt.length
   finishes = made.trails.map(trail => trail.finish())
   furthest = try finishes.max_by(finish => (finish - wanted).abs())
-  if (furthest - wanted).abs() * 10 <= wanted { return none }
+  if made.hunt.is_about_the_length(furthest) { return none }
 
   problem = "You asked for {stopwatch(wanted)}, but a team finishes at {stopwatch(furthest)}."
   if furthest < wanted { "{problem} More places or easier riddles would help." } else { problem }

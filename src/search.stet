@@ -18,9 +18,14 @@ const first_temperature = 10_000.0
 const last_temperature = 10.0
 const usual_changes_per_team = 50_000
 
-// The first tries aim for the full length, and the best of them wins. If none keeps the rules, each
-// later try aims for a shorter hunt, which leaves more room, and the last takes any length at all.
+// The first tries aim for the full length, and the best of them wins. Where there's little room,
+// they can fill the time more cheaply by breaking a rule. So until one fills it and keeps the
+// rules, more tries follow in which a broken rule costs several times as much.
 const full_length_tries = 3
+const stricter_factors = [3, 4, 5, 8]
+
+// If none keeps the rules, each later try aims for a shorter hunt, which leaves more room, and the
+// last takes any length at all.
 const shorter_percents = [80, 60, 40, 20]
 
 data Score { broken_rules: Int = 0, cost: Int = 0 }
@@ -32,18 +37,20 @@ fn Score.is_better_than(self, other: Score) -> Bool {
 type Search {
   hunt: read Hunt,
   aim: Int?,                     // when the teams should finish, or none if any length will do
+  strictness: Int,               // multiplies the cost of a broken rule
   leg_time: Int,                 // a typical clue and walk, by which other times are measured
   choices: List<List<PlaceId>>,  // each team's possible stops
   is_easy: List<List<Bool>>,     // for each team, the places with no riddle at its own level
 }
 
-fn Search.new(hunt: Hunt, aim: Int?) -> Search {
+fn Search.new(hunt: Hunt, aim: Int?, strictness: Int = 1) -> Search {
   choices = hunt.teams.map(team => hunt.possible_stops(team))
   walks = choices.flat_map(stops => stops.map(stop => hunt.grounds.seconds(hunt.start, stop)))
 
   Search {
     hunt,
     aim,
+    strictness,
     leg_time: hunt.teams.sum(team => Int(team.clue_time)) / hunt.teams.size
       + walks.sum() / walks.size,
     choices,
@@ -70,8 +77,12 @@ fn Search.cost_of(self, flaw: Flaw) -> Int {
 }
 
 fn Search.add_flaw(self, edit score: Score, flaw: Flaw) {
-  if flaw.breaks_a_rule() { score.broken_rules += 1 }
-  score.cost += @cost_of(flaw)
+  if flaw.breaks_a_rule() {
+    score.broken_rules += 1
+    score.cost += @strictness * @cost_of(flaw)
+  } else {
+    score.cost += @cost_of(flaw)
+  }
 }
 
 // Being within a twentieth of the aim costs little.
@@ -129,6 +140,11 @@ fn Search.first_route(self, team: TeamId, edit rng: Rng) -> Route {
 
 data Draft { stops: List<List<PlaceId>>, score: Score }
 
+fn Draft.fills_the_time(self, hunt: Hunt) -> Bool {
+  finishes = List.filled_by(@stops.size, team => Route(hunt, team, @stops[team]).finish)
+  finishes.all(finish => finish > hunt.length or hunt.is_about_the_length(finish))
+}
+
 fn Search.anneal(self, changes: Int, edit rng: Rng) -> Draft {
   var routes = List<Route>(), total = Score {}
   for team in 0..@hunt.teams.size {
@@ -177,6 +193,12 @@ pub fn find_stops(
   var best = full_length.anneal(changes, edit rng)
   for _ in 1..full_length_tries {
     draft = full_length.anneal(changes, edit rng)
+    if draft.score.is_better_than(best.score) { best = draft }
+  }
+
+  for strictness in stricter_factors {
+    if best.score.broken_rules == 0 and best.fills_the_time(hunt) { break }
+    draft = Search(hunt, hunt.length, strictness).anneal(changes, edit rng)
     if draft.score.is_better_than(best.score) { best = draft }
   }
 
