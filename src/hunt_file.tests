@@ -47,10 +47,9 @@ test "one riddle can't have two answers" {
 }
 
 test "a riddle is the same one wherever its lines break, and however its accents are typed" {
-  two_ways = "Swing has this riddle too, so it would lead two ways"
-  expect refusal(small + "\nriddle 1: Up / I go, down / I go") == "12: {two_ways}"
+  expect refusal(small + "\nriddle 1: Up / I go, down / I go") == two_ways
   expect refusal(small.replace("Up I go, / down I go", "Caf\u{e9}") + "\nriddle 1: CAFE\u{301}")
-    == "12: {two_ways}"
+    == two_ways
 }
 
 test "a walk can be given from both ends, if they agree" {
@@ -188,4 +187,26 @@ test "a hunt that's written out is read back with nothing lost or changed" (
 test "a damaged file is read or refused, and never crashes" (position: u16, size: u8, patch: Text) {
   at = Int(position) % small.size
   _ = refusal(small[..at] + patch + small[min(at + size, small.size)..])
+}
+
+fn with_two_riddles(one: Str, other: Str) -> Text {
+  refusal(small.replace("Up I go, / down I go", one) + "\nriddle 1: {other}")
+}
+
+const two_ways = "12: Swing has this riddle too, so it would lead two ways"
+
+test "a riddle is the same one however it's punctuated" {
+  expect with_two_riddles("Two wheels", "Two wheels!") == two_ways
+  expect with_two_riddles("I'm cold", "I’m cold") == two_ways
+  expect with_two_riddles("Up I go, / down I go", "Up I go,/down I go") == two_ways
+  expect with_two_riddles("What am I?", "What am I ?") == two_ways
+}
+
+test "a character that can't be seen doesn't make a new riddle or a new name" {
+  expect with_two_riddles("Two wheels", "Two\u{200b} wheels") == two_ways
+  expect refusal(small + "\nteam: Red\u{200b}\nreading level: 3")
+    == "12: there's already a team with this name, on line 3"
+  expect refusal(small + "\nplace: Sw\u{ad}ing\nwalk to Door: 5s")
+    == "12: there's already a place with this name, on line 7"
+  expect refusal(small + "\nriddle 1: \u{200b}") == "12: there's nothing after the colon"
 }
