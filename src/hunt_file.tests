@@ -210,3 +210,61 @@ test "a character that can't be seen doesn't make a new riddle or a new name" {
     == "12: there's already a place with this name, on line 7"
   expect refusal(small + "\nriddle 1: \u{200b}") == "12: there's nothing after the colon"
 }
+
+const riddle_words = ["i", "can", "t", "swim", "caf\u{e9}", "\u{6c34}"]
+
+const marks: List<Text> =
+  ` |  | / |/|, |,|. |! | ?|; |: |'|’| "|” |-| - |—|... |…|?! |。`.split('|').map(mark => "{mark}")
+
+const unseen = ["", "\u{200b}", "\u{ad}", "\u{2060}", "\u{feff}", "\u{fe0f}"]
+
+// One word of a riddle, as someone might type it.
+data Typing { is_upper: Bool, unseen: u8, mark: u8 }
+
+fn typed(words: [u8], typings: [Typing]) -> Text {
+  var text = ""
+  for at, word in words {
+    typing = typings[at]
+    letters = riddle_words[word % riddle_words.size]
+    text += if typing.is_upper { unicode.upper(letters) } else { "{letters}" }
+    text += "{unseen[typing.unseen % unseen.size]}{marks[typing.mark % marks.size]}"
+  }
+
+  text
+}
+
+test "two places can't have riddles with the same words, and can have any others" (
+  words: [u8; 4],
+  one: [Typing; 4],
+  other: [Typing; 4],
+  changed: (u8, u8)?,
+) {
+  var other_words = words
+  if changed is some((at, word)) { other_words[at % 4] = word }
+
+  is_same =
+    words.map(word => word % riddle_words.size) == other_words.map(word => word % riddle_words.size)
+  expect with_two_riddles(typed(words, one), typed(other_words, other))
+    == if is_same { two_ways } else { "accepted" }
+}
+
+test "riddles that are told apart by their numbers, signs or code can have different answers" {
+  riddles = [
+    "2 + 3", "2 - 3", "2 * 3", "2 3", "2.3", "23", "1 12", "11 2", "B _ D", "B _ _ D", ":)", ":(",
+    "🐸", "🐟", "Decode: .- -...", "Decode: .-- ...", "Decode: -... .-", ".-/-...", "-.../.-",
+  ]
+  one = riddles[each(0..riddles.size)]
+  for other in riddles {
+    expect with_two_riddles(one, other) == if one == other { two_ways } else { "accepted" }
+  }
+}
+
+test "whichever invisible character is in a name, it's still that name" {
+  for code in 0..0xe1000 {
+    c = Char.of(u32(code)) else continue
+    if not unicode.is_default_ignorable(c) or c.is_unsafe_to_print() { continue }
+
+    expect refusal(small + "\nteam: {c} R{c}ed\nreading level: 1")
+      == "12: there's already a team with this name, on line 3"
+  }
+}
