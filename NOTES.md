@@ -10,9 +10,9 @@
   teams get fewer clues.
 - **Is walking past a place a visit?** Only for the cake. A team may walk past any other place,
   including one where it has stopped or will stop.
-- **When are two riddles the same?** I took it to be when they differ only in case, spacing or line
-  breaks. So "Four legs" and "Four legs!" are accepted under two places, though a child would hear
-  one riddle. Ignoring punctuation would also refuse "2 + 3" beside "2 - 3".
+- **When are two riddles the same?** I took it to be when a child would hear the same words, so
+  case, spacing, line breaks and punctuation don't count. Dots, dashes and spaces do count between
+  digits ("2 - 3", "1.5") and in Morse of two letters or more, and so do other signs and pictures.
 
 ## Rules that must always hold
 1. Every clue sends its team to that team's next stop and nowhere else, and the last one sends it to
@@ -41,7 +41,8 @@
   that's behind the cake can be used if a team can get round to it from another stop.
 - A place with riddles that goes unused is named if it sees the cake, is behind it or is too hard for
   every team.
-- Names ignore case and extra spaces, and a place's name can't have a comma or a colon.
+- Names ignore case, extra spaces and invisible characters, and a place's name can't have a comma
+  or a colon.
 - A file is refused for an unknown or repeated setting, two teams or places with one name, one riddle
   under two places, two different times for one walk, a place with no way to the start, a control
   character, or a time under a second or over a day.

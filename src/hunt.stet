@@ -1,6 +1,6 @@
 // All that the parents have said about a hunt.
-import unicode
 import ./grounds { Grounds, PlaceId, Seconds }
+import ./spelling { wording }
 
 // A higher level is harder to read. The scale is the parents' own.
 pub type Level = Size
@@ -37,9 +37,6 @@ pub data Hunt {
   finish_within: Seconds,  // the most from the first finish to the last
   gap: Seconds,            // the least from one team leaving a stop to the next arriving
 }
-
-// What a child hears when it's read out, which is the same whatever its case and line breaks.
-pub fn wording(lines: [Text]) -> Text { unicode.name_key(lines.join(" ")) }
 
 // No riddle is under two places, at any level. The lines are compared as well as their wording, so
 // that this still says something if `wording` is wrong.

@@ -1,8 +1,8 @@
 // Reads the file in which parents describe a hunt. README.md gives its format.
-import unicode
 import ./grounds { Grounds, PlaceId, Seconds, Walk }
-import ./hunt { Hunt, Level, Pace, Place, Riddle, Team, wording }
+import ./hunt { Hunt, Level, Pace, Place, Riddle, Team }
 import ./outline { Entry, Mistake, Section, allow_only, single }
+import ./spelling { name_key, wording }
 import ./times
 
 const top_keys: List<Text> = [
@@ -35,7 +35,7 @@ fn Names.new(sections: [Section]) -> Names {
   var positions = Map<Text, Size>()
   for position, section in sections {
     heading = section.heading
-    key = unicode.name_key(heading.value)
+    key = name_key(heading.value)
     if positions.get(key) is some(earlier) {
       line = sections[earlier].heading.line
       fail heading.mistake("there's already a {heading.word} with this name, on line {line}")
@@ -48,7 +48,7 @@ fn Names.new(sections: [Section]) -> Names {
 }
 
 fn Names.place(self, entry: Entry, name: Str) -> PlaceId {
-  @positions.get(unicode.name_key(name))
+  @positions.get(name_key(name))
     else fail entry.mistake("there's no place called \"{name.trim()}\"")
 }
 

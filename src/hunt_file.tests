@@ -1,3 +1,5 @@
+import unicode
+
 const small = """
   start: Door
   cake: table

@@ -1,5 +1,6 @@
 // Splits a hunt file into sections of `key: value` lines, without knowing what they mean.
 import unicode
+import ./spelling { visible }
 
 // Something wrong in the file. `line` is none if it's about the file as a whole.
 pub data Mistake { line: Int?, message: Text }
@@ -25,7 +26,7 @@ fn read_entry(line: Int, text: Str) -> Entry {
 
   key = before.trim()
   entry = Entry { line, key, word: key.lower_ascii(), value: after.trim() }
-  if entry.value.is_empty() { fail entry.mistake("there's nothing after the colon") }
+  if visible(entry.value).is_empty() { fail entry.mistake("there's nothing after the colon") }
 
   entry
 }

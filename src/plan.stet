@@ -1,7 +1,8 @@
 // A set of trails that keeps every rule. Only a Plan is ever printed, and only `make` builds one,
 // so a slip in the search can't reach the party.
 import ./grounds { PlaceId, are_in_sight, may_pass }
-import ./hunt { Hunt, Riddle, wording }
+import ./hunt { Hunt, Riddle }
+import ./spelling { wording }
 import ./trail { Leg, Trail, has_right_riddle, has_stops, is_timed, is_unbroken }
 
 pub type BrokenRule = no_riddle | repeats_place | spoils_cake | shares_stop | uneven
