@@ -270,3 +270,7 @@ test "whichever invisible character is in a name, it's still that name" {
       == "12: there's already a team with this name, on line 3"
   }
 }
+
+test "a line that an editor shows by itself isn't lost in the one above" {
+  expect refusal(small + each("\u{2028}", "\n# The window\r") + "sees: Swing") != "accepted"
+}
