@@ -32,3 +32,16 @@ test "an unknown key is refused, with the ones that are known" {
     message: `"pase" isn't known here. A team can have: pace, clue time`,
   }
 }
+
+// Unicode's rules for line breaking (UAX 14) require a new line after each of these.
+const line_breaks = ["\n", "\r\n", "\r", "\u{b}", "\u{c}", "\u{85}", "\u{2028}", "\u{2029}"]
+
+test "whatever separates two lines, the second is read or the file is refused" {
+  line_break = line_breaks[each(0..line_breaks.size)]
+  top = read(each("a: 1", "# Note", "", " ") + line_break + "b: 2" + line_break).top catch e {
+    expect e.line == 1 and not line_break.has('\n')
+    return
+  }
+
+  expect top.last()?.word == "b" and top.last()?.value == "2"
+}
