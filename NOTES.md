@@ -45,6 +45,7 @@
   or a colon.
 - A file is refused for an unknown or repeated setting, two teams or places with one name, one riddle
   under two places, two different times for one walk, a place with no way to the start, a control
-  character, or a time under a second or over a day.
+  character, a line break other than LF or CR LF between two lines, or a time under a second or over
+  a day.
 - The slips are printed in the order of the setup walk. Each names where it's hidden, and never its
   answer.

@@ -272,5 +272,7 @@ test "whichever invisible character is in a name, it's still that name" {
 }
 
 test "a line that an editor shows by itself isn't lost in the one above" {
-  expect refusal(small + each("\u{2028}", "\n# The window\r") + "sees: Swing") != "accepted"
+  message = "this line has an odd line break. Use Return there"
+  expect refusal(small + "\u{2028}sees: Swing") == "11: {message}"
+  expect refusal(small + "\n# The window\rsees: Swing") == "12: {message}"
 }

@@ -16,6 +16,9 @@ pub fn Entry.mistake(self, message: Str) -> Mistake { Mistake { line: @line, mes
 
 fn squeeze_spaces(text: Str) -> Text { unicode.words(text).join(" ") }
 
+// An editor may show what follows one of these as a line of its own.
+fn is_line_break(c: Char) -> Bool { c.is_space() and c.is_unsafe_to_print() and c != '\t' }
+
 fn read_entry(line: Int, text: Str) -> Entry {
   if text.char_list().any(c => c.is_unsafe_to_print()) {
     fail Mistake { line, message: "this line has a control character, which can't be printed" }
@@ -34,6 +37,10 @@ fn read_entry(line: Int, text: Str) -> Entry {
 pub fn read(file: Str) -> Outline {
   var top = List<Entry>(), sections = List<Section>()
   for index, line in file.lines() {
+    if unicode.trim(line).chars.any(c => is_line_break(c)) {
+      fail Mistake { line: index + 1, message: "this line has an odd line break. Use Return there" }
+    }
+
     text = squeeze_spaces(line)
     if text.is_empty() or text.starts_with("#") { continue }
 
