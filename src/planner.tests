@@ -1,4 +1,5 @@
 import ./grounds { PlaceId }
+import ./hunt_file
 import ./samples { pond, shed, swing, yard, yard_with }
 
 test "a team that can't read any riddle is named, with the riddles that it needs" {
@@ -74,4 +75,24 @@ test "flaws that remain are listed, and a long list is cut short" {
 
   lines = describe_flaws(yard(), List.filled(11, Flaw.glimpse(0, pond, shed)))
   expect lines.size == 9 and lines[8] == "And 3 more like these."
+}
+
+test "the parents are told if the cake can be seen from the start" {
+  hunt = yard_with("riddle 1: Knock on me", "sees: Cake")
+  expect warnings(plan.make(hunt, [[swing], [shed]]))
+    .has("The cake can be seen from Door, where the teams start.")
+}
+
+test "a walk in sight of the cake is named, however many other flaws there are" {
+  // The first five teams can all see each other, and the last goes to its stop through the hall.
+  var file = "start: Door\ncake: Cake\nplace: Door\nwalk to Hall: 5s\n"
+  file += "place: Hall\nsees: Cake\nplace: Cake\nwalk to Hall: 5s\nriddle 1: Blow\n"
+  for id in 0..6 {
+    file += "team: Team {id}\nreading level: 1\nplace: Spot {id}\nriddle 1: Riddle {id}\n"
+    file += if id < 5 { "walk to Door: 5s\n" } else { "walk to Hall: 5s\n" }
+    for other in 0..id { file += "sees: Spot {other}\n" }
+  }
+
+  made = plan.make(hunt_file.read(file), List.filled_by(6, id => [PlaceId(3 + id)]))
+  expect warnings(made).has("Team 5 may see the cake from Hall on the way to Spot 5.")
 }
