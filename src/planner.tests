@@ -1,6 +1,6 @@
-import ./grounds { PlaceId }
+import ./grounds { Grounds, PlaceId }
 import ./hunt_file
-import ./samples { pond, shed, swing, yard, yard_with }
+import ./samples { garden, pond, shed, swing, yard, yard_with }
 
 test "a team that can't read any riddle is named, with the riddles that it needs" {
   expect plan_hunt(yard_with("reading level: 1", "reading level: 0"), 1) fails NoPlan {
@@ -95,4 +95,34 @@ test "a walk in sight of the cake is named, however many other flaws there are" 
 
   made = plan.make(hunt_file.read(file), List.filled_by(6, id => [PlaceId(3 + id)]))
   expect warnings(made).has("Team 5 may see the cake from Hall on the way to Spot 5.")
+}
+
+// The example, as an open lawn with many flaws, where the lookouts see the cake as well.
+fn lawn_with(lookouts: [Str]) -> Hunt {
+  var lawn = garden(), sight_lines = List<(PlaceId, PlaceId)>()
+  for id, place in lawn.places {
+    if id == lawn.cake { continue }
+    for other in 0..id { sight_lines.push((id, other)) }
+    if lookouts.has(place.name) { sight_lines.push((id, lawn.cake)) }
+  }
+
+  lawn.grounds = Grounds(lawn.places.size, lawn.start, lawn.grounds.walks, sight_lines)
+  lawn
+}
+
+test "a place that sees the cake is named just when a team is there before its last clue" {
+  candidates = ["Back door", "Hall", "Boots", "Hose", "Bed"]
+  hunt = lawn_with(candidates.filter(_ => each(false, true)))
+  made = plan.make(hunt, search.find_stops(hunt, 1, changes_per_team: 1000))
+  lines = warnings(made)
+  for lookout in hunt.grounds.seen_from(hunt.cake) {
+    is_passed = made.trails.any(trail => {
+      trail.legs_to_stops().any(leg => hunt.grounds.passes(leg.from, leg.to, via: lookout))
+    })
+
+    name = hunt.name(lookout)
+    expect is_passed == lines.any(line => {
+      line.contains("see the cake from {name} ") or line.contains("can be seen from {name},")
+    })
+  }
 }
