@@ -36,7 +36,8 @@
   is more than a tenth off the length.
 - These are avoided, but allowed with a warning: two teams on the same walk from one stop to the next,
   two teams stopped in sight of each other, and a walk to a stop through a place that sees the cake.
-  The first eight are listed, and the rest are counted.
+  Each place from which a team could see the cake early is always named, and that includes the start.
+  Of the other flaws, the first eight are listed and the rest are counted.
 - A place that no team can be sent to has no effect on the trails, unless they walk through it. One
   that's behind the cake can be used if a team can get round to it from another stop.
 - A place with riddles that goes unused is named if it sees the cake, is behind it or is too hard for

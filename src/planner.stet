@@ -1,5 +1,6 @@
 // Plans a hunt, and tells the parents what stands in the way or isn't as they wished.
 import ./flaws { Flaw }
+import ./grounds { PlaceId }
 import ./hunt { Hunt }
 import ./plan { Plan }
 import ./search
@@ -95,10 +96,39 @@ fn unused_place_warnings(made: Plan) -> List<Text> {
   warnings
 }
 
+// The first walk to a stop that goes through `lookout`.
+fn first_glimpse(made: Plan, lookout: PlaceId) -> Flaw? {
+  for team, trail in made.trails {
+    for leg in trail.legs_to_stops() {
+      if made.hunt.grounds.passes(leg.from, leg.to, via: lookout) {
+        return Flaw.glimpse(team, lookout, leg.to)
+      }
+    }
+  }
+
+  none
+}
+
+// Each place that could give the cake away is named, before the list that may be cut short.
+fn flaw_warnings(made: Plan) -> List<Text> {
+  hunt = made.hunt
+  stops = made.trails.map(trail => trail.legs_to_stops().map(leg => leg.to))
+  var lines = List<Text>(), unnamed = flaws.find_all(hunt, stops)
+  for lookout in hunt.grounds.seen_from(hunt.cake) {
+    if lookout == hunt.start {
+      lines.push("The cake can be seen from {hunt.name(lookout)}, where the teams start.")
+    } else if first_glimpse(made, lookout) is some(glimpse) {
+      lines.push(glimpse.describe(hunt))
+      unnamed.retain(flaw => flaw != glimpse)
+    }
+  }
+
+  lines + describe_flaws(hunt, unnamed)
+}
+
 pub fn warnings(made: Plan) -> List<Text> {
   var lines = List<Text>()
   if length_warning(made) is some(warning) { lines.push(warning) }
 
-  stops = made.trails.map(trail => trail.legs_to_stops().map(leg => leg.to))
-  lines + unused_place_warnings(made) + describe_flaws(made.hunt, flaws.find_all(made.hunt, stops))
+  lines + unused_place_warnings(made) + flaw_warnings(made)
 }

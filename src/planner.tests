@@ -1,4 +1,4 @@
-import ./grounds { Grounds, PlaceId }
+import ./grounds { Grounds }
 import ./hunt_file
 import ./samples { garden, pond, shed, swing, yard, yard_with }
 
@@ -94,7 +94,9 @@ test "a walk in sight of the cake is named, however many other flaws there are" 
   }
 
   made = plan.make(hunt_file.read(file), List.filled_by(6, id => [PlaceId(3 + id)]))
-  expect warnings(made).has("Team 5 may see the cake from Hall on the way to Spot 5.")
+  expect warnings(made).filter(line => line.contains("Hall"))
+    == ["Team 5 may see the cake from Hall on the way to Spot 5."]
+  expect warnings(made).last() == "And 7 more like these."
 }
 
 // The example, as an open lawn with many flaws, where the lookouts see the cake as well.
