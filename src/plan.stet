@@ -3,7 +3,10 @@
 import ./grounds { PlaceId, are_in_sight, may_pass }
 import ./hunt { Hunt, Riddle }
 import ./spelling { wording }
-import ./trail { Leg, Trail, has_right_riddle, has_stops, is_timed, is_unbroken }
+import ./trail {
+  Leg, Trail, has_right_riddle, has_stops, have_one_timetable, is_timed, is_unbroken,
+  stops_fix_the_timetable,
+}
 
 pub type BrokenRule = no_riddle | repeats_place | spoils_cake | shares_stop | uneven
 
@@ -140,19 +143,44 @@ fn share_a_stop(hunt: Hunt, one: Trail, other: Trail) -> Bool {
   }))
 }
 
+spec fn is_plan_for(plan: Plan, hunt: Hunt, stops: [List<PlaceId>]) -> Bool {
+  identical(plan.hunt, hunt)
+    and plan.trails.size == stops.size
+    and every i, each in plan.trails { has_stops(each, stops[i]) }
+}
+
 // `stops` has a list of stops for each team.
 pub fn make(hunt: Hunt, stops: [List<PlaceId>]) -> Plan {
   require stops.size == hunt.teams.size
   proved require hunt.is_unambiguous()
 
   // The rules are kept for the hunt that was given, and for the stops that were asked for.
-  claim if succeeds {
-    identical(result.hunt, hunt) and every i, each in result.trails { has_stops(each, stops[i]) }
+  claim if succeeds { is_plan_for(result, hunt, stops) }
+
+  // The stops are only refused if no choice of riddles could make them keep the rules.
+  claim if fails {
+    every plan: Plan { not is_plan_for(plan, hunt, stops) }
   }
 
   var trails = List<Trail>(), given = List<Riddle>()
   for index, team in hunt.teams {
+    // Any plan for these stops has the timetables so far, so it would break the same rule.
+    invariant trails.size == index
+    invariant every plan: Plan {
+      if is_plan_for(plan, hunt, stops) {
+        every i in 0..index { have_one_timetable(plan.trails[i], trails[i]) }
+      }
+    }
+
     laid = trail.lay(hunt, team, stops[index], given) else fail BrokenRule.no_riddle
+    prove every plan: Plan {
+      if is_plan_for(plan, hunt, stops) { have_one_timetable(plan.trails[index], laid) }
+    } by {
+      if is_plan_for(plan, hunt, stops) {
+        stops_fix_the_timetable(hunt, plan.trails[index], laid, stops[index])
+      }
+    }
+
     if has_repeat(hunt, laid.legs) { fail BrokenRule.repeats_place }
     if spoils_cake(hunt, laid) { fail BrokenRule.spoils_cake }
     if trails.any(other => share_a_stop(hunt, other, laid)) { fail BrokenRule.shares_stop }

@@ -1,3 +1,4 @@
+import ./hunt_file
 import ./samples { cake, cellar, door, pond, shed, swing, window, yard, yard_with }
 
 test "trails that keep every rule make a plan" {
@@ -36,4 +37,14 @@ test "finishes can be as far apart as the parents allow, and not a second more" 
   // Red finishes at 150, and Blue at 170.
   _ = make(yard_with("within: 1m", "within: 20s"), [[swing], [shed]])
   expect make(yard_with("within: 1m", "within: 19s"), [[swing], [shed]]) fails :uneven
+}
+
+test "a trail can have hundreds of clues" {
+  var file = "start: 0\ncake: 1\nteam: Red\nreading level: 1\nplace: 0\n"
+  for place in 1..300 {
+    file += "place: {place}\nwalk to 0: 10s\nriddle 1: Riddle {place}\n"
+  }
+
+  plan = make(hunt_file.read(file), [List.filled_by(298, at => PlaceId(at + 2))])
+  expect plan.trails[0].legs.size == 299 and plan.trails[0].finish() == 299 * 140 - 10
 }

@@ -42,6 +42,40 @@ pub spec fn is_timed(hunt: Hunt, team: Team, legs: [Leg]) -> Bool {
   }
 }
 
+// The trails go to the same places at the same times, though their riddles may differ.
+pub spec fn have_one_timetable(one: Trail, other: Trail) -> Bool {
+  one.team == other.team and one.legs.size == other.legs.size and every i, leg in one.legs {
+    leg.from == other.legs[i].from
+      and leg.to == other.legs[i].to
+      and leg.arrives == other.legs[i].arrives
+  }
+}
+
+spec fn follows(hunt: Hunt, trail: Trail, stops: [PlaceId]) -> Bool {
+  has_stops(trail, stops)
+    and is_unbroken(hunt, trail.legs)
+    and is_timed(hunt, trail.team, trail.legs)
+}
+
+pub proof fn stops_fix_the_timetable(hunt: Hunt, one: Trail, other: Trail, stops: [PlaceId]) {
+  require one.team == other.team, follows(hunt, one, stops), follows(hunt, other, stops)
+  claim have_one_timetable(one, other)
+
+  prove every i in 0..one.legs.size { one.legs[i].arrives == other.legs[i].arrives } by {
+    arrive_together(hunt, one, other, stops, i)
+  }
+}
+
+proof fn arrive_together(hunt: Hunt, one: Trail, other: Trail, stops: [PlaceId], at: Int) {
+  require one.team == other.team, follows(hunt, one, stops), follows(hunt, other, stops)
+  require 0 <= at < one.legs.size
+  claim one.legs[at].arrives == other.legs[at].arrives
+  decreases at
+
+  if at > 0 { arrive_together(hunt, one, other, stops, at - 1) }
+  prove one.legs[at].to == other.legs[at].to and one.legs[at].from == other.legs[at].from
+}
+
 // Picks the hardest riddle that the team can read. Of those, it picks the one that other teams have
 // been given least, so that overhearing them is less help.
 fn pick_riddle(riddles: [Riddle], team: Team, given: [Riddle]) -> Riddle? {
@@ -64,6 +98,13 @@ pub fn lay(hunt: Hunt, team: Team, stops: [PlaceId], given: [Riddle]) -> Trail? 
       and is_unbroken(hunt, trail.legs)
       and is_timed(hunt, team, trail.legs)
       and every leg in trail.legs { has_right_riddle(hunt, team, leg) }
+  }
+
+  claim if result is none {
+    any to in stops + [hunt.cake] {
+      to < hunt.places.size
+        and every riddle in hunt.places[to].riddles { riddle.level > team.level }
+    }
   }
 
   var legs = List<Leg>(), from = hunt.start, clock = 0
