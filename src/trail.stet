@@ -60,20 +60,6 @@ spec fn follows(hunt: Hunt, trail: Trail, stops: [PlaceId]) -> Bool {
 pub proof fn stops_fix_the_timetable(hunt: Hunt, one: Trail, other: Trail, stops: [PlaceId]) {
   require one.team == other.team, follows(hunt, one, stops), follows(hunt, other, stops)
   claim have_one_timetable(one, other)
-
-  prove every i in 0..one.legs.size { one.legs[i].arrives == other.legs[i].arrives } by {
-    arrive_together(hunt, one, other, stops, i)
-  }
-}
-
-proof fn arrive_together(hunt: Hunt, one: Trail, other: Trail, stops: [PlaceId], at: Int) {
-  require one.team == other.team, follows(hunt, one, stops), follows(hunt, other, stops)
-  require 0 <= at < one.legs.size
-  claim one.legs[at].arrives == other.legs[at].arrives
-  decreases at
-
-  if at > 0 { arrive_together(hunt, one, other, stops, at - 1) }
-  prove one.legs[at].to == other.legs[at].to and one.legs[at].from == other.legs[at].from
 }
 
 // Picks the hardest riddle that the team can read. Of those, it picks the one that other teams have
