@@ -6,6 +6,12 @@
 - **What are the places in sight of each other for?** The spec lists them and gives no rule. A place
   in sight of the cake is never a stop. Two teams stopping in sight of each other is avoided but
   allowed, with a warning, since a small garden would otherwise have no plan at all.
+- **May a team see the cake on its way, or from the start?** I took "passes the treasure" to mean the
+  cake's own place, so both are allowed, and the printout names each such place. Refusing them would
+  rule out any house whose hall looks into the kitchen.
+- **Is "without following one another" a rule or a wish?** I took it for a wish, which gives way to
+  the length. In a cramped garden two teams may go from one stop to the same next one, with a warning.
+  As a rule, it would make those hunts shorter, or leave them with no plan.
 - **Is "similar length" time, distance or clues?** I took time, so that the race is fair. Slower
   teams get fewer clues.
 - **Is walking past a place a visit?** Only for the cake. A team may walk past any other place,
@@ -13,6 +19,9 @@
 - **When are two riddles the same?** I took it to be when a child would hear the same words, so
   case, spacing, line breaks and punctuation don't count. Dots, dashes and spaces do count between
   digits ("2 - 3", "1.5") and in Morse of two letters or more, and so do other signs and pictures.
+- **Should a line's indent matter?** It doesn't. So a `clue time` that's meant for every team, but is
+  typed below the last one, silently goes to that team alone. Refusing it would mean that a team's
+  lines have to be indented.
 
 ## Rules that must always hold
 1. Every clue sends its team to that team's next stop and nowhere else, and the last one sends it to
