@@ -62,3 +62,19 @@ test "a reader that goes away ends the tool with 141" with scenarios {
     expect process.wait_for_exit(1m) == 141
   })
 }
+
+test "a clue time for everyone that's typed below the last team is refused" with scenarios {
+  with_tool(() => {
+    party = example
+      .replace("  clue time: 2m30s\n", "")
+      .replace("clue time: 2m\n", "")
+      .replace("pace: fast\n", "pace: fast\nclue time: 3m\n")
+    write_file("party", party)
+    result = run_command("plan party")
+    expect result.exit_code == 2 and result.stdout == ""
+    expect result.stderr
+      == "hunt: party, line 18: this clue time isn't indented, but its team's "
+        + "reading level is. Move it to the top, above the first team, if it's for everyone, or else "
+        + "indent it\n"
+  })
+}
