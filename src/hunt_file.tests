@@ -276,3 +276,54 @@ test "a line that an editor shows by itself isn't lost in the one above" {
   expect refusal(small + "\u{2028}sees: Swing") == "11: {message}"
   expect refusal(small + "\n# The window\rsees: Swing") == "12: {message}"
 }
+
+// What can come before a line's first word, and whether an editor shows the line as indented.
+table Margin      | text: Str  | is_indented: Bool {
+  bare            | ""         | false
+  one_space       | " "        | true
+  four_spaces     | "    "     | true
+  tab             | "\t"       | true
+  no_break_space  | "\u{a0}"   | true
+  wide_space      | "\u{3000}" | true
+  break_then_bare | " \r"      | false
+  break_then_tab  | "\r\t"     | true
+}
+
+data DrawnTeam {
+  heading: Margin,
+  level: Margin,
+  pace: Margin,
+  clue_time: Margin?,
+  is_level_first: Bool,
+}
+
+// Each team's own clue time is one second, and the top's is two minutes.
+fn team_section(id: Int, drawn: DrawnTeam) -> Text {
+  var lines: List<Text> = ["{drawn.level.text}reading level: 1", "{drawn.pace.text}pace: slow"]
+  if drawn.clue_time is some(margin) { lines.push("{margin.text}Clue time: 1s") }
+  if not drawn.is_level_first { lines.reverse() }
+
+  "\n{drawn.heading.text}team: Team {id}\n{lines.join("\n")}"
+}
+
+test "a team has its own clue time unless the indents say otherwise, and then the file is refused" (
+  teams: [DrawnTeam; 3],
+  other_lines: Margin,
+) {
+  var file = small.replace("\n", "\n{other_lines.text}"), stray_lines = List<Int>()
+  for id, drawn in teams {
+    file += team_section(id, drawn)
+    if drawn.level.is_indented and drawn.clue_time?.is_indented == false {
+      stray_lines.push(file.lines().size - if drawn.is_level_first { 0 } else { 2 })
+    }
+  }
+
+  hunt = read(file) catch e {
+    expect e.line is some(line) and stray_lines.first() == line
+    return
+  }
+
+  expect stray_lines == []
+  expect hunt.teams[1..].map(team => Int(team.clue_time))
+    == teams.map(drawn => if drawn.clue_time is none { 120 } else { 1 })
+}
