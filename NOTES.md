@@ -19,9 +19,6 @@
 - **When are two riddles the same?** I took it to be when a child would hear the same words, so
   case, spacing, line breaks and punctuation don't count. Dots, dashes and spaces do count between
   digits ("2 - 3", "1.5") and in Morse of two letters or more, and so do other signs and pictures.
-- **Should a line's indent matter?** It doesn't. So a `clue time` that's meant for every team, but is
-  typed below the last one, silently goes to that team alone. Refusing it would mean that a team's
-  lines have to be indented.
 
 ## Rules that must always hold
 1. Every clue sends its team to that team's next stop and nowhere else, and the last one sends it to
@@ -32,6 +29,7 @@
 5. At the expected pace, no two teams are at one stop together before the finish.
 6. The teams reach the cake at about the same time.
 7. A parent who follows the setup walk hides every clue once, where its team will look for it.
+8. Where a team's reading level is indented, an unindented clue time never becomes that team's alone.
 
 ## Other rules
 - Teams are expected to take the quickest way between stops. If a way by the cake is just as quick,
@@ -57,5 +55,7 @@
   under two places, two different times for one walk, a place with no way to the start, a control
   character, a line break other than LF or CR LF between two lines, or a time under a second or over
   a day.
+- If the blanks before a line's first word include an odd line break, such as a lone CR, only those
+  after it count as an indent, as in an editor.
 - The slips are printed in the order of the setup walk. Each names where it's hidden, and never its
   answer.

@@ -52,14 +52,32 @@ fn Names.place(self, entry: Entry, name: Str) -> PlaceId {
     else fail entry.mistake("there's no place called \"{name.trim()}\"")
 }
 
+spec fn has_indented(section: Section, word: Str) -> Bool {
+  any entry in section.entries { entry.word == word and entry.is_indented }
+}
+
 fn read_team(section: Section, usual_clue_time: Seconds) -> Team {
   claim if succeeds { result.name == section.heading.value }
+
+  // A team whose reading level is indented only gets a clue time of its own from an indented line.
+  claim if succeeds and result.clue_time != usual_clue_time {
+    has_indented(section, "clue time") or not has_indented(section, "reading level")
+  }
 
   entries = section.entries
   allow_only(entries, ["reading level", "pace", "clue time"], "A team")
 
   level = single(entries, "reading level")
     else fail section.heading.mistake(`this team needs a line such as "reading level: 2"`)
+
+  for entry in entries {
+    if entry.word == "clue time" and level.is_indented and not entry.is_indented {
+      fail entry.mistake(
+        "this clue time isn't indented, but its team's reading level is. "
+          + "Move it to the top, above the first team, if it's for everyone, or else indent it"
+      )
+    }
+  }
 
   var pace = Pace.normal
   if single(entries, "pace") is some(entry) {

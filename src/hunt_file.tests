@@ -327,3 +327,8 @@ test "a team has its own clue time unless the indents say otherwise, and then th
   expect hunt.teams[1..].map(team => Int(team.clue_time))
     == teams.map(drawn => if drawn.clue_time is none { 120 } else { 1 })
 }
+
+test "a stray clue time is named as one, even below a team that has its own" {
+  expect refusal(small + "\nteam: Blue\n  reading level: 1\n  clue time: 1m\nclue time: 3m")
+    .starts_with("15: this clue time isn't indented")
+}

@@ -6,7 +6,7 @@ import ./spelling { visible }
 pub data Mistake { line: Int?, message: Text }
 
 // `key` is as it was typed, and `word` is the same in lower case.
-pub data Entry { line: Int, key: Text, word: Text, value: Text }
+pub data Entry { line: Int, key: Text, word: Text, value: Text, is_indented: Bool }
 
 pub data Section { heading: Entry, entries: List<Entry> = [] }
 
@@ -19,7 +19,18 @@ fn squeeze_spaces(text: Str) -> Text { unicode.words(text).join(" ") }
 // An editor may show what follows one of these as a line of its own.
 fn is_line_break(c: Char) -> Bool { c.is_space() and c.is_unsafe_to_print() and c != '\t' }
 
-fn read_entry(line: Int, text: Str) -> Entry {
+// An editor begins the line again after an odd line break, so it's the last blank that counts.
+fn has_indent(line: Str) -> Bool {
+  var is_indented = false
+  for c in line.chars {
+    if not c.is_space() { break }
+    is_indented = not is_line_break(c)
+  }
+
+  is_indented
+}
+
+fn read_entry(line: Int, text: Str, is_indented: Bool) -> Entry {
   if text.char_list().any(c => c.is_unsafe_to_print()) {
     fail Mistake { line, message: "this line has a control character, which can't be printed" }
   }
@@ -28,7 +39,7 @@ fn read_entry(line: Int, text: Str) -> Entry {
     else fail Mistake { line, message: `expected a colon, as in "place: Swing"` }
 
   key = before.trim()
-  entry = Entry { line, key, word: key.lower_ascii(), value: after.trim() }
+  entry = Entry { line, key, word: key.lower_ascii(), value: after.trim(), is_indented }
   if visible(entry.value).is_empty() { fail entry.mistake("there's nothing after the colon") }
 
   entry
@@ -44,7 +55,7 @@ pub fn read(file: Str) -> Outline {
     text = squeeze_spaces(line)
     if text.is_empty() or text.starts_with("#") { continue }
 
-    entry = read_entry(index + 1, text)
+    entry = read_entry(index + 1, text, has_indent(line))
     if entry.word == "team" or entry.word == "place" {
       sections.push(Section { heading: entry })
     } else if sections.is_empty() {

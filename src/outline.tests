@@ -6,13 +6,21 @@ test "each line belongs to the team or place above it" {
   expect values(outline.top) == ["A"]
   expect values(outline.places.map(place => place.heading)) == ["Swing", "Shed"]
   expect values(outline.places[0].entries) == ["B"]
-  expect outline.teams[0].entries == [Entry { line: 7, key: "pace", word: "pace", value: "C" }]
+  expect outline.teams[0].entries
+    == [Entry { line: 7, key: "pace", word: "pace", value: "C", is_indented: false }]
 }
 
-test "spacing, Windows line ends and a byte-order mark make no difference" {
+test "spacing, Windows line ends and a byte-order mark don't change a line's words" {
   outline = read("\u{feff}\tWalk  to\u{a0}Shed :  at 3:00 #1 \r\n")
-  expect outline.top
-    == [Entry { line: 1, key: "Walk to Shed", word: "walk to shed", value: "at 3:00 #1" }]
+  expect outline.top == [
+    Entry {
+      line: 1,
+      key: "Walk to Shed",
+      word: "walk to shed",
+      value: "at 3:00 #1",
+      is_indented: true,
+    },
+  ]
 }
 
 test "a line that can't be read is refused by its number" {
