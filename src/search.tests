@@ -145,6 +145,11 @@ test "teams take turns at a side door, and don't settle for a few minutes indoor
   expect finishes(hunt, find_stops(hunt, 4)).all(finish => 27 * 60 <= finish <= 33 * 60)
 }
 
+test "with as many teams as rooms, they all still get through the side door" {
+  hunt = house_with_side_door(rooms: 4, garden_spots: 25)
+  expect finishes(hunt, find_stops(hunt, 1)).all(finish => 27 * 60 <= finish <= 33 * 60)
+}
+
 // In each of these, it's much easier to fill the time by breaking a rule than by keeping them all.
 test "a tight house that has room for the full length gets it" {
   set_time_limit(120s)
