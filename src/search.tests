@@ -157,6 +157,30 @@ test "a tight house that has room for the full length gets it" {
   expect finishes(hunt, find_stops(hunt, each(1, 2))).all(finish => 27 * 60 <= finish <= 33 * 60)
 }
 
+test "a house with no room to spare gets the full length, whatever its garden and the seed" {
+  set_time_limit(120s)
+  hunt = house_with_side_door(rooms: 4, garden_spots: each(15, 20, 25, 30))
+  expect finishes(hunt, find_stops(hunt, each(1..=8))).all(finish => 27 * 60 <= finish <= 33 * 60)
+}
+
+type TeamCount = Int where 2 <= it <= 4
+type SpotCount = Int where 15 <= it <= 100
+
+// Each of these has a plan of the full length, in which the teams wait for the door in the rooms.
+// The larger the garden, the less often a random change touches those.
+test "teams that have to queue for a door get the full length, with no rule broken" (
+  teams: TeamCount,
+  has_spare_room: Bool,
+  garden_spots: SpotCount,
+  seed: Int,
+) {
+  set_time_limit(120s)
+  var hunt = house_with_side_door(if has_spare_room { teams + 1 } else { teams }, garden_spots)
+  hunt.teams.truncate(teams)
+  stops = find_stops(hunt, seed, changes_per_team: 5000)
+  expect finishes(hunt, stops).all(finish => 27 * 60 <= finish <= 33 * 60)
+}
+
 type Unusable = behind_cake | sees_cake | too_hard | no_riddle
 
 fn unusable_place(name: Str, kind: Unusable, walk: Seconds) -> Text {
