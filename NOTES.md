@@ -30,6 +30,7 @@
 6. The teams reach the cake at about the same time.
 7. A parent who follows the setup walk hides every clue once, where its team will look for it.
 8. Where a team's reading level is indented, an unindented clue time never becomes that team's alone.
+9. No rule of the hunt is given up to fill the time.
 
 ## Other rules
 - Teams are expected to take the quickest way between stops. If a way by the cake is just as quick,

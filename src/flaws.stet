@@ -40,6 +40,17 @@ pub fn Route.stops_at(self, place: PlaceId) -> Bool { @step_at[place] is not non
 
 fn Route.step_to(self, place: PlaceId) -> Step? { @steps[try @step_at[place]] }
 
+// By how much two teams' stays at one stop are too close together. It's positive if they meet.
+fn seconds_too_close(one: Step, other: Step, gap: Int) -> Int {
+  min(one.leaves - other.arrives, other.leaves - one.arrives) + gap
+}
+
+pub fn Route.meets(self, other: Route, place: PlaceId, gap: Int) -> Bool {
+  @step_to(place) is some(ours)
+    and other.step_to(place) is some(theirs)
+    and seconds_too_close(ours, theirs, gap) > 0
+}
+
 pub data Pair { one: TeamId, other: TeamId }
 
 pub type Flaw =
@@ -78,7 +89,7 @@ pub fn find_between(hunt: Hunt, one: Route, other: Route, found: fn(Flaw)) {
   teams = Pair { one: one.team, other: other.team }
   for step in one.steps {
     if other.step_to(step.to) is some(theirs) {
-      seconds_short = min(step.leaves - theirs.arrives, theirs.leaves - step.arrives) + hunt.gap
+      seconds_short = seconds_too_close(step, theirs, hunt.gap)
       if seconds_short > 0 { found(:shared_stop(teams, step.to, seconds_short)) }
       if theirs.from == step.from { found(:same_walk(teams, step.from, step.to)) }
     }

@@ -24,6 +24,13 @@ const usual_changes_per_team = 50_000
 const full_length_tries = 3
 const stricter_factors = [3, 4, 5, 8]
 
+// Where teams have to queue for a door, few trails keep the rules, and no small change leads from a
+// short one to a long one. So one more try begins with the best of many rehearsals. It's cool and
+// strict enough to improve on those trails without losing them.
+const changes_per_rehearsal = 100  // so a search with fewer changes per team has fewer of these
+const rehearsed_temperature = 1000.0
+const rehearsed_strictness = 3
+
 // If none keeps the rules, each later try aims for a shorter hunt, which leaves more room, and the
 // last takes any length at all.
 const shorter_percents = [80, 60, 40, 20]
@@ -105,6 +112,17 @@ fn Search.score(self, route: Route, routes: [Route]) -> Score {
   score
 }
 
+fn Search.total_score(self, routes: [Route]) -> Score {
+  var total = Score {}
+  for team, route in routes {
+    score = @score(route, routes[..team])
+    total.broken_rules += score.broken_rules
+    total.cost += score.cost
+  }
+
+  total
+}
+
 // Returns the route's stops with one random change. They never repeat, and there's at least one.
 fn Search.changed_stops(self, route: Route, edit rng: Rng) -> List<PlaceId> {
   var stops = route.stops
@@ -138,26 +156,77 @@ fn Search.first_route(self, team: TeamId, edit rng: Rng) -> Route {
   Route(@hunt, team, copy stops[..count])
 }
 
+// Adds a random stop that the team can get to without passing the cake, and where it meets nobody.
+fn Search.extended(self, route: Route, routes: [Route], edit rng: Rng) -> Route? {
+  from = route.stops.last() else @hunt.start
+  var places = @choices[route.team].filter(place => {
+    not route.stops_at(place) and not @hunt.grounds.passes(from, place, via: @hunt.cake)
+  })
+
+  while not places.is_empty() {
+    place = places.swap_remove(rng.below(places.size))
+    longer = Route(@hunt, route.team, route.stops + [place])
+    if not routes.any(other => other.team != route.team and longer.meets(other, place, @hunt.gap)) {
+      return longer
+    }
+  }
+
+  none
+}
+
+// Plays the hunt through, always sending on the team with the shortest trail, until that fills the
+// time or has nowhere to go. Returns none if a team is left with no stop at all.
+fn Search.rehearse(self, edit rng: Rng) -> List<Route>? {
+  var routes = List.filled_by(@hunt.teams.size, team => Route(@hunt, team, []))
+  for team in 0..routes.size { routes[team] = try @extended(routes[team], routes, edit rng) }
+
+  loop {
+    team = routes.find_min_by(route => route.finish) else panic("a hunt has a team")
+    if routes[team].finish >= @hunt.length { return routes }
+    routes[team] = @extended(routes[team], routes, edit rng) else return routes
+  }
+}
+
+fn Search.best_rehearsal(self, count: Int, edit rng: Rng) -> List<Route>? {
+  var best: List<Route>? = none, lowest_cost = Int.max_value()
+  for _ in 0..count {
+    routes = @rehearse(edit rng) else continue
+    cost = @total_score(routes).cost
+    if cost < lowest_cost {
+      best = routes
+      lowest_cost = cost
+    }
+  }
+
+  best
+}
+
 data Draft { stops: List<List<PlaceId>>, score: Score }
 
-fn Draft.fills_the_time(self, hunt: Hunt) -> Bool {
+// Whether it keeps the rules and fills the time.
+fn Draft.is_good_enough(self, hunt: Hunt) -> Bool {
+  if @score.broken_rules > 0 { return false }
+
   finishes = List.filled_by(@stops.size, team => Route(hunt, team, @stops[team]).finish)
   finishes.all(finish => finish > hunt.length or hunt.is_about_the_length(finish))
 }
 
 fn Search.anneal(self, changes: Int, edit rng: Rng) -> Draft {
-  var routes = List<Route>(), total = Score {}
-  for team in 0..@hunt.teams.size {
-    route = @first_route(team, edit rng)
-    score = @score(route, routes)
-    total.broken_rules += score.broken_rules
-    total.cost += score.cost
-    routes.push(route)
-  }
+  routes = List.filled_by(@hunt.teams.size, team => @first_route(team, edit rng))
+  @anneal_from(routes, first_temperature, changes, edit rng)
+}
 
+fn Search.anneal_from(
+  self,
+  take first_routes: List<Route>,
+  hottest: F64,
+  changes: Int,
+  edit rng: Rng,
+) -> Draft {
+  var routes = first_routes, total = @total_score(routes)
   var best = Draft { stops: routes.map(route => route.stops), score: total }
-  var temperature = first_temperature
-  cooling = (last_temperature / first_temperature).pow(1.0 / F64(changes))
+  var temperature = hottest
+  cooling = (last_temperature / hottest).pow(1.0 / F64(changes))
   for _ in 0..changes {
     temperature *= cooling
     team: TeamId = rng.below(routes.size)
@@ -197,9 +266,17 @@ pub fn find_stops(
   }
 
   for strictness in stricter_factors {
-    if best.score.broken_rules == 0 and best.fills_the_time(hunt) { break }
+    if best.is_good_enough(hunt) { break }
     draft = Search(hunt, hunt.length, strictness).anneal(changes, edit rng)
     if draft.score.is_better_than(best.score) { best = draft }
+  }
+
+  if not best.is_good_enough(hunt) {
+    strict = Search(hunt, hunt.length, rehearsed_strictness)
+    if strict.best_rehearsal(changes_per_team / changes_per_rehearsal, edit rng) is some(routes) {
+      draft = strict.anneal_from(routes, rehearsed_temperature, changes, edit rng)
+      if draft.score.is_better_than(best.score) { best = draft }
+    }
   }
 
   for percent in shorter_percents {

@@ -181,6 +181,25 @@ test "teams that have to queue for a door get the full length, with no rule brok
   expect finishes(hunt, stops).all(finish => 27 * 60 <= finish <= 33 * 60)
 }
 
+type RoomCount = Int where 1 <= it <= 8
+
+test "a rehearsal gives each team a stop, and keeps every rule but the even finish" (
+  rooms: RoomCount,
+  seed: Int,
+) {
+  hunt = house_with_side_door(rooms, garden_spots: 15)
+  var rng = random.new(seed)
+  routes = Search(hunt, hunt.length).rehearse(edit rng) else {
+    expect rooms < hunt.teams.size
+    return
+  }
+
+  var any_finish = hunt
+  any_finish.finish_within = 86_400
+  expect routes.all(route => not route.stops.is_empty())
+  expect is_plan(any_finish, routes.map(route => route.stops))
+}
+
 type Unusable = behind_cake | sees_cake | too_hard | no_riddle
 
 fn unusable_place(name: Str, kind: Unusable, walk: Seconds) -> Text {
