@@ -30,6 +30,7 @@ test "when there's no plan, the parents are told what's in the way" {
     expect e.lines[0] == "I found no trails that keep every rule. In my last try:"
     expect e.lines.any(line => line.starts_with("Red and Red would "))
     expect e.lines.any(line => line.starts_with("Add places or easier riddles"))
+    expect e.lines.last() == "Another --seed may find trails."
     return
   }
 
@@ -45,6 +46,8 @@ test "places that can't be used are named, with the reason" {
   ]
 }
 
+const advice = "Another --seed, more places or easier riddles may help."
+
 // Both teams finish at 230 seconds.
 fn warning_for(length: Str) -> Text? {
   length_warning(plan.make(yard_with("length: 4m", "length: {length}"), [
@@ -56,8 +59,7 @@ fn warning_for(length: Str) -> Text? {
 test "a hunt that's more than a tenth short or long has a warning" {
   expect warning_for(each("210s", "255s")) is none
   expect warning_for("209s") == "You asked for 3:29, but a team finishes at 3:50."
-  expect warning_for("256s")
-    == "You asked for 4:16, but a team finishes at 3:50. More places or easier riddles would help."
+  expect warning_for("256s") == "You asked for 4:16, but a team finishes at 3:50. {advice}"
 }
 
 test "the warning is about the team that's furthest from the length" {
@@ -66,7 +68,7 @@ test "the warning is about the team that's furthest from the length" {
   expect length_warning(plan.make(yard_with("length: 4m", "length: 150s"), stops))
     == "You asked for 2:30, but a team finishes at 2:50."
   expect length_warning(plan.make(yard_with("length: 4m", "length: 170s"), stops))
-    == "You asked for 2:50, but a team finishes at 2:30. More places or easier riddles would help."
+    == "You asked for 2:50, but a team finishes at 2:30. {advice}"
 }
 
 test "flaws that remain are listed, and a long list is cut short" {
