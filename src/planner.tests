@@ -130,3 +130,33 @@ test "a place that sees the cake is named just when a team is there before its l
     })
   }
 }
+
+type Time = Int where 1 <= it <= 500
+
+test "any hunt that's too short suggests another seed, and no other hunt does" (length: Time) {
+  var hunt = yard()
+  hunt.length = length
+
+  // Both teams finish at 230 seconds, which is more than a tenth short of 256.
+  lines = warnings(plan.make(hunt, [[swing, shed], [pond, swing]]))
+  expect lines.any(line => line.contains("--seed")) == (length >= 256)
+}
+
+test "a refusal suggests another seed just when it's the search that gave up" {
+  // Two teams can't both begin at the swing, and any other stop is behind the cake.
+  var hunt = yard()
+  for place in [shed, pond] { hunt.places[place].riddles = [] }
+
+  bare = [samples.cake, swing, samples.cellar].filter(_ => each(false, true))
+  for place in bare { hunt.places[place].riddles = [] }
+
+  _ = plan_hunt(hunt, 1) catch e {
+    is_searched = not bare.has(samples.cake) and not bare.has(swing)
+    expect e.lines[0].starts_with("I found no trails") == is_searched
+    expect e.lines.count(line => line.contains("seed")) == if is_searched { 1 } else { 0 }
+    expect (e.lines.last() == "Another --seed may find trails.") == is_searched
+    return
+  }
+
+  panic("two teams don't fit in one place")
+}
