@@ -42,6 +42,8 @@
   Places with a riddle at exactly its level are slightly preferred.
 - The rules come before the length: the hunt is made shorter or longer if need be. There's a warning if any team
   is more than a tenth off the length.
+- Another `--seed` is suggested for a hunt that's too short, and when the search finds no trails. It
+  isn't for a hunt that's too long, or a team that has no stop or no riddle for the cake.
 - These are avoided, but allowed with a warning: two teams on the same walk from one stop to the next,
   two teams stopped in sight of each other, and a walk to a stop through a place that sees the cake.
   Each place from which a team could see the cake early is always named, and that includes the start.

@@ -60,6 +60,7 @@ pub fn plan_hunt(hunt: Hunt, seed: Int) -> Plan {
     var lines: List<Text> = ["I found no trails that keep every rule. In my last try:"]
     lines += describe_flaws(hunt, broken)
     lines += Set.of(broken.filter_map(flaw => remedy(flaw))).keys()
+    lines.push("Another --seed may find trails.")
     fail NoPlan { lines }
   }
 
@@ -74,7 +75,9 @@ fn length_warning(made: Plan) -> Text? {
   if made.hunt.is_about_the_length(furthest) { return none }
 
   problem = "You asked for {stopwatch(wanted)}, but a team finishes at {stopwatch(furthest)}."
-  if furthest < wanted { "{problem} More places or easier riddles would help." } else { problem }
+  if furthest > wanted { return problem }
+
+  "{problem} Another --seed, more places or easier riddles may help."
 }
 
 fn unused_place_warnings(made: Plan) -> List<Text> {
