@@ -46,6 +46,14 @@ test "places that can't be used are named, with the reason" {
   ]
 }
 
+test "a place that a team could get round to isn't said to be behind the cake" {
+  // The quickest way from the door to the cellar passes the cake, but the one from the shed
+  // doesn't.
+  hunt = yard_with("place: Cellar", "place: Cellar\nwalk to Shed: 25s")
+  expect unused_place_warnings(plan.make(hunt, [[swing], [shed]]))
+    == ["Window isn't used, since the cake can be seen from it."]
+}
+
 const advice = "Another --seed, more places or easier riddles may help."
 
 // Both teams finish at 230 seconds.
