@@ -1,6 +1,6 @@
 import ./grounds { Grounds }
 import ./hunt_file
-import ./samples { garden, pond, shed, swing, yard, yard_with }
+import ./samples { all_orders, garden, is_plan, pond, shed, swing, yard, yard_with }
 
 test "a team that can't read any riddle is named, with the riddles that it needs" {
   expect plan_hunt(yard_with("reading level: 1", "reading level: 0"), 1) fails NoPlan {
@@ -52,6 +52,57 @@ test "a place that a team could get round to isn't said to be behind the cake" {
   hunt = yard_with("place: Cellar", "place: Cellar\nwalk to Shed: 25s")
   expect unused_place_warnings(plan.make(hunt, [[swing], [shed]]))
     == ["Window isn't used, since the cake can be seen from it."]
+}
+
+type Short = Int where 1 <= it <= 4
+type SmallLevel = Int where 1 <= it <= 3
+
+// A spot that's beside the cake, and may have a second walk to a place that's listed before it.
+data DrawnSpot { to_cake: Short, side_walk: (u8, Short)?, level: SmallLevel? }
+
+// The start is 0 and the cake is 1. Two teams can always stop at 2 and 3, which are by the start.
+fn garden_behind_the_cake(levels: [SmallLevel], spots: [DrawnSpot]) -> Hunt {
+  var file = "start: 0\ncake: 1\nfinish within: 10m\nplace: 0\n"
+  for id in 1..4 { file += "place: {id}\nwalk to 0: 1s\nriddle 1: {id}\n" }
+  for at, spot in spots {
+    id = 4 + at
+    file += "place: {id}\nwalk to 1: {spot.to_cake}s\n"
+    if spot.level is some(level) { file += "riddle {level}: {id}\n" }
+    if spot.side_walk is some((to, seconds)) {
+      file += "walk to {2 + Int(to) % (id - 2)}: {seconds}s\n"
+    }
+  }
+
+  for id, level in levels { file += "team: {id}\nreading level: {level}\n" }
+
+  hunt_file.read(file)
+}
+
+test "a place is said to be behind the cake just when no trail of any team could stop there" (
+  levels: [SmallLevel; 2],
+  spots: [DrawnSpot; 3],
+) {
+  hunt = garden_behind_the_cake(levels, spots)
+  var reachable = Set<PlaceId>()
+  for team in hunt.teams {
+    alone = Hunt { ..hunt, teams: [team] }
+    for stops in all_orders([2, 3, 4, 5, 6]) {
+      if is_plan(alone, [stops]) { reachable.extend(stops) }
+    }
+  }
+
+  var expected = List<Text>()
+  for at, spot in spots {
+    id = 4 + at
+    needed = spot.level else continue
+    if levels.all(level => level < needed) {
+      expected.push("{id} isn't used, since no team can read its riddles.")
+    } else if not reachable.has(id) {
+      expected.push("{id} isn't used, since the way to it passes the cake.")
+    }
+  }
+
+  expect unused_place_warnings(plan.make(hunt, [[2], [3]])) == expected
 }
 
 const advice = "Another --seed, more places or easier riddles may help."

@@ -1,6 +1,8 @@
-// Hunts that several modules' tests use.
+// Hunts and helpers that several modules' tests use.
+import ./grounds { PlaceId }
 import ./hunt { Hunt }
 import ./hunt_file
+import ./plan
 
 pub const door = 0
 pub const swing = 1
@@ -65,3 +67,19 @@ pub fn yard_with(old_line: Str, new_line: Str) -> Hunt {
 pub const garden_file: Str = embed "../examples/garden.txt"
 
 pub fn garden() -> Hunt { hunt_file.read(garden_file) }
+
+// Every list of one or more different places.
+pub fn all_orders(places: [PlaceId]) -> List<List<PlaceId>> {
+  var orders = List<List<PlaceId>>()
+  for first in places {
+    orders.push([first])
+    for rest in all_orders(places.filter(place => place != first)) { orders.push([first] + rest) }
+  }
+
+  orders
+}
+
+pub fn is_plan(hunt: Hunt, stops: [List<PlaceId>]) -> Bool {
+  _ = plan.make(hunt, stops) catch _ { return false }
+  true
+}

@@ -2,7 +2,7 @@ import ./grounds { Grounds, Seconds, Walk }
 import ./hunt { Place, Riddle }
 import ./hunt_file
 import ./plan
-import ./samples { garden, yard, yard_with }
+import ./samples { all_orders, garden, is_plan, yard, yard_with }
 
 fn finishes(hunt: Hunt, stops: [List<PlaceId>]) -> List<Int> {
   plan.make(hunt, stops).trails.map(trail => trail.finish())
@@ -35,22 +35,6 @@ test "places with riddles at a team's own level are preferred" {
       .replace("riddle 2: Frogs call me home", "")
   )
   expect find_stops(hunt, each(1..6), changes_per_team: 1000) == [[samples.swing]]
-}
-
-// Every list of one or more different places.
-fn all_orders(places: [PlaceId]) -> List<List<PlaceId>> {
-  var orders = List<List<PlaceId>>()
-  for first in places {
-    orders.push([first])
-    for rest in all_orders(places.filter(place => place != first)) { orders.push([first] + rest) }
-  }
-
-  orders
-}
-
-fn is_plan(hunt: Hunt, stops: [List<PlaceId>]) -> Bool {
-  _ = plan.make(hunt, stops) catch _ { return false }
-  true
 }
 
 type Time = Int where 1 <= it <= 150
