@@ -31,6 +31,7 @@
 7. A parent who follows the setup walk hides every clue once, where its team will look for it.
 8. Where a team's reading level is indented, an unindented clue time never becomes that team's alone.
 9. No rule of the hunt is given up to fill the time.
+10. A place is said to be unused because of the way to it only if no team can get round to it.
 
 ## Other rules
 - Teams are expected to take the quickest way between stops. If a way by the cake is just as quick,
@@ -50,8 +51,9 @@
   Of the other flaws, the first eight are listed and the rest are counted.
 - A place that no team can be sent to has no effect on the trails, unless they walk through it. One
   that's behind the cake can be used if a team can get round to it from another stop.
-- A place with riddles that goes unused is named if it sees the cake, is behind it or is too hard for
-  every team.
+- A place with riddles that goes unused is named if it sees the cake, is too hard for every team, or
+  can't be got to without passing the cake, either from the start or by way of other stops. One that
+  just wasn't needed gets no line.
 - Names ignore case, extra spaces and invisible characters, and a place's name can't have a comma
   or a colon.
 - A file is refused for an unknown or repeated setting, two teams or places with one name, one riddle

@@ -82,6 +82,7 @@ fn length_warning(made: Plan) -> Text? {
 
 fn unused_place_warnings(made: Plan) -> List<Text> {
   hunt = made.hunt
+  reachable = Set.of(hunt.teams.flat_map(team => hunt.possible_stops(team)))
   var warnings = List<Text>()
   for id, place in hunt.places {
     if place.riddles.is_empty() or id == hunt.start { continue }
@@ -91,7 +92,7 @@ fn unused_place_warnings(made: Plan) -> List<Text> {
       warnings.push("{place.name} isn't used, since the cake can be seen from it.")
     } else if hunt.teams.all(team => place.best_level(team) is none) {
       warnings.push("{place.name} isn't used, since no team can read its riddles.")
-    } else if hunt.grounds.passes(hunt.start, id, via: hunt.cake) {
+    } else if not reachable.has(id) {
       warnings.push("{place.name} isn't used, since the way to it passes the cake.")
     }
   }
