@@ -78,3 +78,118 @@ test "a clue time for everyone that's typed below the last team is refused" with
         + "indent it\n"
   })
 }
+
+const porch_places = """
+  place: Hall
+    walk to Porch: 10s
+    walk to Kitchen: 10s
+  place: Porch
+    riddle 1: Wipe your feet on me.
+  place: Kitchen
+    riddle 1: We cook in here.
+
+  """
+
+// Plans a hunt from the hall to the kitchen. `settings` begins on line 3.
+fn plan_party(settings: Str, places: Str = porch_places) -> CommandResult {
+  write_file("party.txt", "start: Hall\ncake: Kitchen\n{settings}\n{places}")
+  run_command("plan party.txt")
+}
+
+// The Foxes get to the porch and then the kitchen at these times.
+fn porch_printout(porch: Str, kitchen: Str, warning: Str? = none) -> CommandResult {
+  var stdout = "Treasure hunt\n=============\n"
+  if warning is some(text) { stdout += "\nGood to know\n------------\n- {text}\n" }
+
+  stdout += """
+
+    Trails
+    ------
+    The times say when each team should arrive, in minutes and seconds.
+
+    Foxes: 2 clues, reading level 1
+        {porch}  Porch
+        {kitchen}  Kitchen (the cake)
+
+    Setup walk
+    ----------
+    You need 2 envelopes, and 0:30 for the walking. Put each slip in its own
+    envelope, with the team's name on the outside. Tell the teams to open only
+    their own.
+
+    1. Hall (the start). Keep these to hand out:
+       [ ] Foxes, clue 1 of 2 leads to Porch:
+             Wipe your feet on me.
+
+    2. Porch (walk 0:10). Hide:
+       [ ] Foxes, clue 2 of 2 leads to Kitchen:
+             We cook in here.
+
+    3. Kitchen (walk 0:20). Put the cake here.
+
+    Clue slips
+    ----------
+
+    - - - - - - - - - - - - - - - - - - - - - - - - - - - - - - - - - - - - - - -
+      Foxes, clue 1 of 2
+
+          Wipe your feet on me.
+
+      (hand out at the start)
+    - - - - - - - - - - - - - - - - - - - - - - - - - - - - - - - - - - - - - - -
+      Foxes, clue 2 of 2
+
+          We cook in here.
+
+      (hidden at Porch)
+    - - - - - - - - - - - - - - - - - - - - - - - - - - - - - - - - - - - - - - -
+
+    """
+  CommandResult { stdout }
+}
+
+test "a stray clue time is refused by its line, above or below the reading level" with scenarios {
+  with_tool(() => {
+    below = plan_party("length: 6m30s\nteam: Foxes\n  reading level: 1\n\nclue time: 3m\n")
+    expect below.exit_code == 2 and below.stdout == "" and below.stderr.contains("line 7:")
+
+    above = plan_party(
+      "length: 6m30s\nteam: Foxes\nclue time: 3m\n\treading level: 1\nteam: Owls\n  reading level: 1"
+    )
+    expect above.exit_code == 2 and above.stdout == "" and above.stderr.contains("line 5:")
+  })
+}
+
+test "a team has its own clue time in a file with no indents, or with uneven ones" with scenarios {
+  with_tool(() => {
+    flat = "length: 6m30s\nteam: Foxes\nreading level: 1\nclue time: 3m"
+    expect plan_party(flat, porch_places.replace("  ", "")) == porch_printout("3:10", "6:30")
+
+    uneven = "team: Foxes\n    reading level: 1\npace: normal\n clue time: 3m"
+    expect plan_party("length: 6m30s\nclue time: 1m\n{uneven}") == porch_printout("3:10", "6:30")
+  })
+}
+
+test "a short hunt and a search that finds nothing both suggest another seed" with scenarios {
+  with_tool(() => {
+    warning = "You asked for 30:00, but a team finishes at 4:30. Another --seed, more\n"
+      + "  places or easier riddles may help."
+    expect plan_party("length: 30m\nteam: Foxes\n  reading level: 1")
+      == porch_printout("2:10", "4:30", warning)
+
+    crowded =
+      plan_party("length: 4m30s\nteam: Foxes\n  reading level: 1\nteam: Owls\n  reading level: 1")
+    expect crowded.exit_code == 1 and crowded.stdout == ""
+    expect crowded.stderr.ends_with("\n  Another --seed may find trails.\n")
+  })
+}
+
+test "of two unused places by the cake, only the one with no way round is named" with scenarios {
+  with_tool(() => {
+    places = porch_places
+      + "place: Swing\n  walk to Kitchen: 10s\n  walk to Porch: 25s\n  riddle 1: Go up, up, up!\n"
+      + "place: Pantry\n  walk to Kitchen: 5s\n  riddle 1: I keep the jam.\n"
+    expect plan_party("length: 4m30s\nteam: Foxes\n  reading level: 1", places)
+      == porch_printout("2:10", "4:30", "Pantry isn't used, since the way to it passes the cake.")
+  })
+}
