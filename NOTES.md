@@ -1,24 +1,7 @@
 # Notes
 
 ## Open questions about the spec
-- **Does "share a stop" mean at the same time?** I took it so, since the hiding places are shared.
-  The start isn't a stop: all the teams get their first clue there together.
-- **What are the places in sight of each other for?** The spec lists them and gives no rule. A place
-  in sight of the cake is never a stop. Two teams stopping in sight of each other is avoided but
-  allowed, with a warning, since a small garden would otherwise have no plan at all.
-- **May a team see the cake on its way, or from the start?** I took "passes the treasure" to mean the
-  cake's own place, so both are allowed, and the printout names each such place. Refusing them would
-  rule out any house whose hall looks into the kitchen.
-- **Is "without following one another" a rule or a wish?** I took it for a wish, which gives way to
-  the length. In a cramped garden two teams may go from one stop to the same next one, with a warning.
-  As a rule, it would make those hunts shorter, or leave them with no plan.
-- **Is "similar length" time, distance or clues?** I took time, so that the race is fair. Slower
-  teams get fewer clues.
-- **Is walking past a place a visit?** Only for the cake. A team may walk past any other place,
-  including one where it has stopped or will stop.
-- **When are two riddles the same?** I took it to be when a child would hear the same words, so
-  case, spacing, line breaks and punctuation don't count. Dots, dashes and spaces do count between
-  digits ("2 - 3", "1.5") and in Morse of two letters or more, and so do other signs and pictures.
+None.
 
 ## Rules that must always hold
 1. Every clue sends its team to that team's next stop and nowhere else, and the last one sends it to
@@ -34,6 +17,11 @@
 10. A place is said to be unused because of the way to it only if no team can get round to it.
 
 ## Other rules
+- Sharing a stop means being there at the same time. The start isn't a stop, and all the teams get
+  their first clue there together.
+- Trails are of similar length in time, so slower teams get fewer clues.
+- Only the cake can't be walked past. A team may walk past any other place, including one where it
+  has stopped or will stop, or one that sees the cake. The start may see the cake too.
 - Teams are expected to take the quickest way between stops. If a way by the cake is just as quick,
   that counts as passing it.
 - The first clue takes its clue time at the start. A team holds a stop from its arrival for one clue
@@ -47,8 +35,9 @@
   isn't for a hunt that's too long, or a team that has no stop or no riddle for the cake.
 - These are avoided, but allowed with a warning: two teams on the same walk from one stop to the next,
   two teams stopped in sight of each other, and a walk to a stop through a place that sees the cake.
-  Each place from which a team could see the cake early is always named, and that includes the start.
-  Of the other flaws, the first eight are listed and the rest are counted.
+  Avoiding them gives way to the length. Each place from which a team could see the cake early is
+  always named, and that includes the start. Of the other flaws, the first eight are listed and the
+  rest are counted.
 - A place that no team can be sent to has no effect on the trails, unless they walk through it. One
   that's behind the cake can be used if a team can get round to it from another stop.
 - A place with riddles that goes unused is named if it sees the cake, is too hard for every team, or
@@ -56,6 +45,9 @@
   just wasn't needed gets no line.
 - Names ignore case, extra spaces and invisible characters, and a place's name can't have a comma
   or a colon.
+- Two riddles are the same when a child would hear the same words, so case, spacing, line breaks and
+  punctuation don't count. Dots, dashes and spaces do count between digits ("2 - 3", "1.5") and in
+  Morse of two letters or more, and so do other signs and pictures.
 - A file is refused for an unknown or repeated setting, two teams or places with one name, one riddle
   under two places, two different times for one walk, a place with no way to the start, a control
   character, a line break other than LF or CR LF between two lines, or a time under a second or over
