@@ -1,7 +1,9 @@
 # Notes
 
 ## Open questions about the spec
-None.
+- A repair "otherwise fails as `plan` does", but saved clues that keep every rule must stay "whatever
+  the seed". These clash when `plan`'s search misses trails that exist. So a repair uses any trails
+  that it finds, and only fails, in `plan`'s words, if neither search finds any.
 
 ## Rules that must always hold
 1. Every clue sends its team to that team's next stop and nowhere else, and the last one sends it to
@@ -15,6 +17,12 @@ None.
 8. Where a team's reading level is indented, an unindented clue time never becomes that team's alone.
 9. No rule of the hunt is given up to fill the time.
 10. A place is said to be unused because of the way to it only if no team can get round to it.
+11. A parent who hid the saved plan and then follows the repair walk has exactly the new trails' clues
+    out there, rightly labeled, with none missing, doubled or left over.
+12. A repaired hunt keeps every rule of a planned one.
+13. If no team is new, and the remaining teams' saved clues still keep every rule, all of those clues
+    stay, whatever the seed or length.
+14. `--save` never replaces a file, and saves nothing unless trails are found.
 
 ## Other rules
 - Sharing a stop means being there at the same time. The start isn't a stop, and all the teams get
@@ -31,8 +39,9 @@ None.
   Places with a riddle at exactly its level are slightly preferred.
 - The rules come before the length: the hunt is made shorter or longer if need be. There's a warning if any team
   is more than a tenth off the length.
-- Another `--seed` is suggested for a hunt that's too short, and when the search finds no trails. It
-  isn't for a hunt that's too long, or a team that has no stop or no riddle for the cake.
+- Another `--seed` is suggested for a planned hunt that's too short, and when the search finds no
+  trails. It isn't for a hunt that's too long, a repair of any length, or a team that has no stop or no
+  riddle for the cake.
 - These are avoided, but allowed with a warning: two teams on the same walk from one stop to the next,
   two teams stopped in sight of each other, and a walk to a stop through a place that sees the cake.
   Avoiding them gives way to the length. Each place from which a team could see the cake early is
@@ -54,5 +63,17 @@ None.
   a day.
 - If the blanks before a line's first word include an odd line break, such as a lone CR, only those
   after it count as an indent, as in an editor.
-- The slips are printed in the order of the setup walk. Each names where it's hidden, and never its
-  answer.
+- The slips are printed in the order of the setup walk or the repair walk. Each names where it's
+  hidden, and never its answer.
+- A name that's taken is refused for `--save` before the search, so that exits with 2 even if there
+  are no trails. The plan is saved before it's printed: nothing is printed if it can't be saved, and it
+  stays saved if the printout is lost.
+- A saved plan's `cake` line may be anywhere, but a clue has to be below a team. A trail that goes
+  straight to the cake is read, and is then replaced, since it has no stop.
+- In a repair, the riddles that stay count among those that other teams have had.
+- A first clue is taken out at the start, even if the start has moved. As in the setup walk, the
+  start's `hide` isn't shown.
+- Of the places that the hunt file still has, the cake's is last on the repair walk. Moving the cake
+  doesn't by itself put a place on the walk.
+- A repair spells names as the hunt file does, or else as the saved plan first does. The label of an
+  envelope to take out is spelled as it was saved.
