@@ -1,10 +1,12 @@
 // The command line. It exits with 1 if there's no plan, with 2 for a mistake in the arguments or
-// the file, and with 3 if output was lost.
+// the file, and with 3 if output was lost or the plan couldn't be saved.
 import cli
 import io
 import ./html_report
 import ./hunt_file
 import ./outline { Mistake }
+import ./plan { Plan }
+import ./plan_file
 import ./planner { NoPlan }
 import ./text_report
 
@@ -16,16 +18,41 @@ type Command =
   | plan(file: cli.File, Options)  // print the trails, the setup walk and the clue slips
 
 data Options {
-  html: Bool,     // print a web page, to open in a browser and print on paper
-  seed: Int = 1,  // another number gives other trails
+  html: Bool,       // print a web page, to open in a browser and print on paper
+  seed: Int = 1,    // another number gives other trails
+  save: cli.File?,  // also write what's hidden to this new file, so that it can be repaired
 }
 
 Command is cli.Cli
-Options is cli.Cli
+Options is cli.Cli { save as "--save PLAN" }
+
+type NotSaved = name_taken(Text) | not_written(Text)
+
+fn not_saved(file: cli.File, failure: io.Error) -> NotSaved {
+  if failure.reason is :exists {
+    :name_taken(file.text())
+  } else {
+    :not_written(failure.unquoted())
+  }
+}
+
+// The search can take minutes, so this is asked first. `save` would refuse the name too.
+fn check_name_is_free(file: cli.File) {
+  is_taken = io.exists(file.path()) catch e { fail not_saved(file, e) }
+  if is_taken { fail NotSaved.name_taken(file.text()) }
+}
+
+fn save(file: cli.File, made: Plan) {
+  io.save_new(file.path(), plan_file.write(made)) catch e { fail not_saved(file, e) }
+}
 
 fn printout(file: cli.File, options: Options) -> Text {
   hunt = hunt_file.read(io.read_text(file.path()))
+  if options.save is some(target) { check_name_is_free(target) }
+
   made = planner.plan_hunt(hunt, options.seed)
+  if options.save is some(target) { save(target, made) }
+
   if options.html { html_report.render(made) } else { text_report.render(made) }
 }
 
@@ -53,6 +80,8 @@ fn main() -> u8 {
         line = if mistake.line is some(number) { ", line {number}" } else { "" }
         report_error(2, "{file.text()}{line}: {mistake.message}")
       }
+      NotSaved(:name_taken(name)) => report_error(2, "{name} already exists. Save to a new name")
+      NotSaved(:not_written(reason)) => report_error(3, "the plan couldn't be saved: {reason}")
       NoPlan(reasons) => report_error(1, reasons.lines.join("\n  "))
     }
   }
