@@ -125,7 +125,7 @@ fn Survey.add_walk(edit self, from: PlaceId, entry: Entry, name: Str) {
 }
 
 fn Survey.read_riddle(edit self, here: PlaceId, entry: Entry, level: Str) -> Riddle {
-  lines = entry.value.split_text(" / ").map(line => "{line}")
+  lines = entry.riddle_lines()
   answer = @answers.get_or_insert(wording(lines), here)
   if answer != here {
     fail entry.mistake("{@places[answer].name} has this riddle too, so it would lead two ways")

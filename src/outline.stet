@@ -1,4 +1,5 @@
-// Splits a hunt file into sections of `key: value` lines, without knowing what they mean.
+// Splits a file into `key: value` lines, and a hunt file's into sections, without knowing what they
+// mean.
 import unicode
 import ./spelling { visible }
 
@@ -13,6 +14,9 @@ pub data Section { heading: Entry, entries: List<Entry> = [] }
 pub data Outline { top: List<Entry> = [], teams: List<Section> = [], places: List<Section> = [] }
 
 pub fn Entry.mistake(self, message: Str) -> Mistake { Mistake { line: @line, message } }
+
+// The value, as the lines of a riddle.
+pub fn Entry.riddle_lines(self) -> List<Text> { @value.split_text(" / ").map(line => "{line}") }
 
 fn squeeze_spaces(text: Str) -> Text { unicode.words(text).join(" ") }
 
@@ -30,13 +34,13 @@ fn has_indent(line: Str) -> Bool {
   is_indented
 }
 
-fn read_entry(line: Int, text: Str, is_indented: Bool) -> Entry {
+fn read_entry(line: Int, text: Str, is_indented: Bool, sample: Str) -> Entry {
   if text.char_list().any(c => c.is_unsafe_to_print()) {
     fail Mistake { line, message: "this line has a control character, which can't be printed" }
   }
 
   (before, some(after)) = text.cut(':')
-    else fail Mistake { line, message: `expected a colon, as in "place: Swing"` }
+    else fail Mistake { line, message: "expected a colon, as in \"{sample}\"" }
 
   key = before.trim()
   entry = Entry { line, key, word: key.lower_ascii(), value: after.trim(), is_indented }
@@ -45,8 +49,9 @@ fn read_entry(line: Int, text: Str, is_indented: Bool) -> Entry {
   entry
 }
 
-pub fn read(file: Str) -> Outline {
-  var top = List<Entry>(), sections = List<Section>()
+// Leaves out comments and blank lines. `sample` is a good line, to show beside one with no colon.
+pub fn read_entries(file: Str, sample: Str) -> List<Entry> {
+  var entries = List<Entry>()
   for index, line in file.lines() {
     if unicode.trim(line).chars.any(c => is_line_break(c)) {
       fail Mistake { line: index + 1, message: "this line has an odd line break. Use Return there" }
@@ -55,7 +60,15 @@ pub fn read(file: Str) -> Outline {
     text = squeeze_spaces(line)
     if text.is_empty() or text.starts_with("#") { continue }
 
-    entry = read_entry(index + 1, text, has_indent(line))
+    entries.push(read_entry(index + 1, text, has_indent(line), sample))
+  }
+
+  entries
+}
+
+pub fn read(file: Str) -> Outline {
+  var top = List<Entry>(), sections = List<Section>()
+  for entry in read_entries(file, "place: Swing") {
     if entry.word == "team" or entry.word == "place" {
       sections.push(Section { heading: entry })
     } else if sections.is_empty() {
