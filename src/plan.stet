@@ -143,14 +143,19 @@ fn share_a_stop(hunt: Hunt, one: Trail, other: Trail) -> Bool {
   }))
 }
 
+fn new_riddles(legs: [Leg], kept: [Riddle?]) -> List<Riddle> {
+  legs.map(leg => leg.riddle).filter(riddle => not kept.has(riddle))
+}
+
 spec fn is_plan_for(plan: Plan, hunt: Hunt, stops: [List<PlaceId>]) -> Bool {
   identical(plan.hunt, hunt)
     and plan.trails.size == stops.size
     and every i, each in plan.trails { has_stops(each, stops[i]) }
 }
 
-// `stops` has a list of stops for each team.
-pub fn make(hunt: Hunt, stops: [List<PlaceId>]) -> Plan {
+// `stops` has a list of stops for each team. In a repair, `kept` has a list for each team too, with
+// the riddle of each clue whose envelope stays.
+pub fn make(hunt: Hunt, stops: [List<PlaceId>], kept: [List<Riddle?>] = []) -> Plan {
   require stops.size == hunt.teams.size
   proved require hunt.is_unambiguous()
 
@@ -162,7 +167,7 @@ pub fn make(hunt: Hunt, stops: [List<PlaceId>]) -> Plan {
     every plan: Plan { not is_plan_for(plan, hunt, stops) }
   }
 
-  var trails = List<Trail>(), given = List<Riddle>()
+  var trails = List<Trail>(), given = kept.flat_map(own => own.filter_map(riddle => riddle))
   for index, team in hunt.teams {
     // Any plan for these stops has the timetables so far, so it would break the same rule.
     invariant trails.size == index
@@ -172,7 +177,8 @@ pub fn make(hunt: Hunt, stops: [List<PlaceId>]) -> Plan {
       }
     }
 
-    laid = trail.lay(hunt, team, stops[index], given) else fail BrokenRule.no_riddle
+    own: [Riddle?] = if index < kept.size { kept[index] } else { [] }
+    laid = trail.lay(hunt, team, stops[index], given, own) else fail BrokenRule.no_riddle
     prove every plan: Plan {
       if is_plan_for(plan, hunt, stops) { have_one_timetable(plan.trails[index], laid) }
     } by {
@@ -188,7 +194,7 @@ pub fn make(hunt: Hunt, stops: [List<PlaceId>]) -> Plan {
       fail BrokenRule.uneven
     }
 
-    given += laid.legs.map(leg => leg.riddle)
+    given += new_riddles(laid.legs, own)
     trails.push(laid)
   }
 

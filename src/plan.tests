@@ -11,6 +11,24 @@ test "two teams get different riddles about one place, if there's a choice" {
   expect plan.trails[0].legs[1].riddle != plan.trails[1].legs[0].riddle
 }
 
+test "a riddle that's kept isn't swapped for a harder one, unless it breaks a rule" {
+  hunt = yard()
+  [easy, right, too_hard] = hunt.places[swing].riddles else panic("the swing has three")
+  elsewhere = hunt.places[shed].riddles[0]
+  for (kept, expected) in [(easy, easy), (too_hard, right), (elsewhere, right)] {
+    plan = make(hunt, [[swing, shed], [pond, swing]], [[], [none, kept, none]])
+    expect plan.trails[1].legs[1].riddle == expected
+  }
+}
+
+test "a new slip avoids the riddle that another team keeps, whichever team is first" {
+  hunt = yard_with("walk to Shed: 10s", "walk to Shed: 20s")
+  riddle = hunt.places[shed].riddles[each(0, 1)]
+  kept: List<List<Riddle?>> = if each(true, false) { [[none, riddle], []] } else { [[], [riddle]] }
+  plan = make(hunt, [[swing, shed], [shed, pond]], kept)
+  expect plan.trails[0].legs[1].riddle != plan.trails[1].legs[0].riddle
+}
+
 test "a riddle that's too hard is refused" {
   expect make(yard(), [[pond], [swing]]) fails :no_riddle
 }

@@ -75,9 +75,21 @@ fn pick_riddle(riddles: [Riddle], team: Team, given: [Riddle]) -> Riddle? {
   readable.min_by(riddle => (-riddle.level, given.count(other => other == riddle)))
 }
 
+// A riddle that's already hidden is used if it keeps the rules, even if there's a harder one.
+fn kept_riddle(riddles: [Riddle], team: Team, kept: [Riddle?], index: Size) -> Riddle? {
+  riddle = try (try kept.get(index))
+  if riddles.has(riddle) and riddle.level <= team.level { riddle } else { none }
+}
+
 // Returns none if the team can't read any riddle about one of the stops, or about the cake. `given`
-// has the riddles of the teams so far.
-pub fn lay(hunt: Hunt, team: Team, stops: [PlaceId], given: [Riddle]) -> Trail? {
+// has the riddles that other teams have, and `kept` has any that are already hidden, by leg.
+pub fn lay(
+  hunt: Hunt,
+  team: Team,
+  stops: [PlaceId],
+  given: [Riddle],
+  kept: [Riddle?] = [],
+) -> Trail? {
   claim if result is some(trail) {
     trail.team == team
       and has_stops(trail, stops)
@@ -99,7 +111,8 @@ pub fn lay(hunt: Hunt, team: Team, stops: [PlaceId], given: [Riddle]) -> Trail? 
     invariant from == if at == 0 { hunt.start } else { places[at - 1] }
     invariant at == 0 or (legs[0].from == hunt.start and legs[at - 1].to == from)
 
-    riddle = try pick_riddle(hunt.places[to].riddles, team, given)
+    riddles = hunt.places[to].riddles
+    riddle = try (kept_riddle(riddles, team, kept, at) else pick_riddle(riddles, team, given))
     clock += team.clue_time + hunt.walking_time(team, from, to)
     legs.push(Leg { from, to, riddle, arrives: clock })
     from = to
