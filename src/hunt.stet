@@ -66,6 +66,11 @@ pub fn Place.best_level(self, team: Team) -> Level? {
 
 pub fn Hunt.name(self, place: PlaceId) -> Str { @places[place].name }
 
+// `name` has to be spelled just as the hunt spells it.
+pub fn Hunt.find_place(self, name: Str) -> PlaceId? {
+  @places.find_where(place => place.name == name)
+}
+
 // Whether a team's finish is within a tenth of the length that was asked for.
 pub fn Hunt.is_about_the_length(self, finish: Int) -> Bool {
   (finish - @length).abs() * 10 <= @length

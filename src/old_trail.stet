@@ -10,14 +10,10 @@ pub data Usable { from: PlaceId, to: PlaceId, riddle: Riddle }
 // no items.
 pub data OldTrail { clues: List<Usable?> = [] }
 
-fn find_place(hunt: Hunt, name: Str) -> PlaceId? {
-  hunt.places.find_where(place => place.name == name)
-}
-
 fn usable(hunt: Hunt, team: Team, clues: [SavedClue], index: Size) -> Usable? {
   // The first clue is in a parent's hand, so it's wherever the start is now.
-  from = if index == 0 { hunt.start } else { try find_place(hunt, clues[index - 1].answer) }
-  to = try find_place(hunt, clues[index].answer)
+  from = if index == 0 { hunt.start } else { try hunt.find_place(clues[index - 1].answer) }
+  to = try hunt.find_place(clues[index].answer)
   riddle = try hunt.places[to].riddles.first_where(listed => {
     listed.lines == clues[index].riddle and listed.level <= team.level
   })

@@ -46,7 +46,7 @@ spec fn have_no_double(envelopes: [Envelope]) -> Bool {
   }
 }
 
-fn envelopes_of(trails: [Trail]) -> List<Envelope> {
+pub fn envelopes_of(trails: [Trail]) -> List<Envelope> {
   proved require trails.all_distinct(trail => trail.team.name)
   proved require every trail in trails { trail.legs.all_distinct(leg => leg.from) }
 
@@ -79,7 +79,7 @@ fn envelopes_of(trails: [Trail]) -> List<Envelope> {
 }
 
 // Puts the places in an order that's quick to walk from `first` to `last`, if not the quickest.
-fn tour(grounds: Grounds, first: PlaceId, places: [PlaceId], last: PlaceId) -> List<PlaceId> {
+pub fn tour(grounds: Grounds, first: PlaceId, places: [PlaceId], last: PlaceId) -> List<PlaceId> {
   claim is_permutation(result, places)
 
   var way = copy places, here = first
@@ -177,7 +177,11 @@ pub fn walk(made: Plan) -> Setup {
   Setup { stations, seconds_to_cake: hunt.grounds.seconds(last, hunt.cake) }
 }
 
-pub fn Envelope.label(self) -> Text { "{@team}, clue {@number} of {@clue_count}" }
+pub fn label(team: Str, number: Int, clue_count: Int) -> Text {
+  "{team}, clue {number} of {clue_count}"
+}
+
+pub fn Envelope.label(self) -> Text { label(@team, @number, @clue_count) }
 
 // Children read this too, so it names where the slip is found, and never where it leads.
 pub fn Envelope.footer(self, hunt: Hunt) -> Text {
@@ -190,7 +194,7 @@ pub fn Setup.instructions(self) -> Text {
     + "its own envelope, with the team's name on the outside. Tell the teams to open only their own."
 }
 
-fn heading(hunt: Hunt, place: PlaceId, remark: Str) -> Text {
+pub fn heading(hunt: Hunt, place: PlaceId, remark: Str) -> Text {
   spot = if hunt.places[place].hiding_spot is some(text) { ", {text}" } else { "" }
   "{hunt.name(place)}{spot} ({remark})"
 }
