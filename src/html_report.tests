@@ -1,4 +1,5 @@
 import ./plan
+import ./plan_file
 import ./samples { pond, shed, swing, yard, yard_with }
 
 fn page(hunt: Hunt) -> Text { render(plan.make(hunt, [[swing, shed], [pond, swing]])) }
@@ -101,5 +102,40 @@ test "what the parents write is shown as text, and never as markup" {
       "<b> & co",
     )
   )
+  expect text.contains("&lt;b&gt; &amp; co") and not text.contains("<b>")
+}
+
+// The page for the yard's usual trails, when the saved plan had `saved_text` in place of `text`.
+fn repair_page(text: Str, saved_text: Str) -> Text {
+  made = plan.make(yard(), [[swing, shed], [pond, swing]])
+  render_repair(made, plan_file.read(plan_file.write(made).replace(text, saved_text), made.hunt))
+}
+
+test "a repair's page has the repair walk, and only the new slips" {
+  text = repair_page("Cake", "Attic")
+  blue_slip = expected_slip("Blue, clue 3 of 3", ["Blow and wish"], "hidden at Swing")
+  red_slip = expected_slip("Red, clue 3 of 3", ["Blow and wish"], "hidden at Shed")
+  expect text.cut_text("Repair walk</h2>\n").1 == """
+    <p>Envelopes to leave: 4. To take out: 2. To add: 2.</p>
+    <p>Move the cake from Attic to Cake.</p>
+    <ol><li class='station'><p class='directions'>Swing, under the seat (walk 0:10):</p>
+    <ul><li>Take out Blue, clue 3 of 3</li>
+    <li>Add Blue, clue 3 of 3, which leads to Cake: <i>Blow and wish</i></li>
+    </ul></li><li class='station'><p class='directions'>Shed (walk 0:10):</p>
+    <ul><li>Take out Red, clue 3 of 3</li>
+    <li>Add Red, clue 3 of 3, which leads to Cake: <i>Blow and wish</i></li>
+    </ul></li></ol>
+    <h2 class="page">Clue slips</h2>
+    {blue_slip}{red_slip}
+
+    """
+}
+
+test "a repair's page with no new slips has no heading for them" {
+  expect not repair_page("Red", "RED").contains("Clue slips")
+}
+
+test "the names in a saved plan are shown as text, and never as markup" {
+  text = repair_page(each("Red", "Swing", "Cake"), "<b> & co")
   expect text.contains("&lt;b&gt; &amp; co") and not text.contains("<b>")
 }

@@ -68,14 +68,15 @@ pub fn plan_hunt(hunt: Hunt, seed: Int) -> Plan {
 }
 
 // There's a warning if any team is more than a tenth off the length that was asked for.
-fn length_warning(made: Plan) -> Text? {
+// A repair puts the envelopes before the length, so the advice isn't for it.
+fn length_warning(made: Plan, is_repair: Bool = false) -> Text? {
   wanted = made.hunt.length
   finishes = made.trails.map(trail => trail.finish())
   furthest = try finishes.max_by(finish => (finish - wanted).abs())
   if made.hunt.is_about_the_length(furthest) { return none }
 
   problem = "You asked for {stopwatch(wanted)}, but a team finishes at {stopwatch(furthest)}."
-  if furthest > wanted { return problem }
+  if furthest > wanted or is_repair { return problem }
 
   "{problem} Another --seed, more places or easier riddles may help."
 }
@@ -130,9 +131,9 @@ fn flaw_warnings(made: Plan) -> List<Text> {
   lines + describe_flaws(hunt, unnamed)
 }
 
-pub fn warnings(made: Plan) -> List<Text> {
+pub fn warnings(made: Plan, is_repair: Bool = false) -> List<Text> {
   var lines = List<Text>()
-  if length_warning(made) is some(warning) { lines.push(warning) }
+  if length_warning(made, is_repair) is some(warning) { lines.push(warning) }
 
   lines + unused_place_warnings(made) + flaw_warnings(made)
 }

@@ -20,6 +20,9 @@ pub fn Setup.walking_time(self) -> Int {
   @stations.sum(station => station.walk_seconds) + @seconds_to_cake
 }
 
+// In the order of the walk.
+pub fn Setup.envelopes(self) -> List<Envelope> { @stations.flat_map(station => station.envelopes) }
+
 // The envelope holds the trail's clue at `index`, and its label says so.
 spec fn is_clue(envelope: Envelope, trail: Trail, index: Int) -> Bool {
   0 <= index < trail.legs.size

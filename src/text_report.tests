@@ -1,4 +1,5 @@
 import ./plan
+import ./plan_file
 import ./samples { pond, shed, swing, yard }
 
 fn yard_plan() -> Plan { plan.make(yard(), [[swing, shed], [pond, swing]]) }
@@ -80,7 +81,7 @@ test "the setup walk says what goes in every envelope" {
 
 test "the slips are in the order of the walk, and don't give their answers" {
   made = yard_plan()
-  slips = slips_section(made.hunt, setup.walk(made)).split_text("- ".repeat(38) + "-\n")
+  slips = slips_section(made.hunt, setup.walk(made).envelopes()).split_text("- ".repeat(38) + "-\n")
   expect slips[1..] == [
     "  Red, clue 1 of 3\n\n      Up I go,\n      down I go\n\n  (hand out at the start)\n",
     "  Blue, clue 1 of 3\n\n      Frogs call me home\n\n  (hand out at the start)\n",
@@ -90,4 +91,62 @@ test "the slips are in the order of the walk, and don't give their answers" {
     "  Blue, clue 2 of 3\n\n      I soar, but I'm in chains\n\n  (hidden at Pond)\n",
     "",
   ]
+}
+
+fn repair_printout(made: Plan, saved: Str) -> Text {
+  render_repair(made, plan_file.read(saved, made.hunt))
+}
+
+test "a repair with nothing to do ends with its counts, and has no slips" {
+  made = yard_plan()
+  expect repair_printout(made, plan_file.write(made))
+    == render(made).cut_text("Setup walk").0
+      + "Repair walk\n-----------\nEnvelopes to leave: 6. To take out: 0. To add: 0.\n"
+}
+
+test "a repair's length warning stops after its first sentence" {
+  made = plan.make(samples.yard_with("length: 4m", "length: 9m"), [[swing, shed], [pond, swing]])
+  expect repair_printout(made, plan_file.write(made))
+    .contains("\n- You asked for 9:00, but a team finishes at 3:50.\n- Window")
+}
+
+test "a repair says what to take out and add, and has only the new slips" {
+  made = yard_plan()
+  saved = plan_file.write(made).replace("to Swing: Up", "to Oak: Up")
+  cut_line = "- ".repeat(38) + "-"
+  expect repair_printout(made, saved).cut_text("Repair walk\n-----------\n").1 == """
+    Envelopes to leave: 4. To take out: 2. To add: 2.
+
+    1. Door (the start):
+       [ ] Take out Red, clue 1 of 3
+       [ ] Add Red, clue 1 of 3, which leads to Swing:
+             Up I go,
+             down I go
+
+    2. Swing, under the seat (walk 0:10):
+       [ ] Add Red, clue 2 of 3, which leads to Shed:
+             Tools live in me
+
+    3. Oak (no longer listed):
+       [ ] Take out Red, clue 2 of 3
+
+    Clue slips
+    ----------
+
+    {cut_line}
+      Red, clue 1 of 3
+
+          Up I go,
+          down I go
+
+      (hand out at the start)
+    {cut_line}
+      Red, clue 2 of 3
+
+          Tools live in me
+
+      (hidden at Swing)
+    {cut_line}
+
+    """
 }
