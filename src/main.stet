@@ -1,5 +1,5 @@
 // The command line. It exits with 1 if there's no plan, with 2 for a mistake in the arguments or
-// the file, and with 3 if output was lost or the plan couldn't be saved.
+// a file, and with 3 if output was lost or the plan couldn't be saved.
 import cli
 import io
 import ./html_report
@@ -14,8 +14,9 @@ const example: Str = embed "../examples/garden.txt"
 
 // Plans a treasure hunt in which each team has its own trail of clues to the cake.
 type Command =
-  | example                        // print a hunt file to start from
+  | example  // print a hunt file to start from
   | plan(file: cli.File, Options)  // print the trails, the setup walk and the clue slips
+  | repair(file: cli.File, plan: cli.File, Options)  // mend a saved plan to suit the edited file
 
 data Options {
   html: Bool,       // print a web page, to open in a browser and print on paper
@@ -25,6 +26,13 @@ data Options {
 
 Command is cli.Cli
 Options is cli.Cli { save as "--save PLAN" }
+
+data BadFile { message: Text }
+
+fn bad_file(file: cli.File, mistake: Mistake) -> BadFile {
+  line = if mistake.line is some(number) { ", line {number}" } else { "" }
+  BadFile { message: "{file.text()}{line}: {mistake.message}" }
+}
 
 type NotSaved = name_taken(Text) | not_written(Text)
 
@@ -46,14 +54,40 @@ fn save(file: cli.File, made: Plan) {
   io.save_new(file.path(), plan_file.write(made)) catch e { fail not_saved(file, e) }
 }
 
-fn printout(file: cli.File, options: Options) -> Text {
-  hunt = hunt_file.read(io.read_text(file.path()))
+fn planned(file: cli.File, options: Options) -> Text {
+  hunt = hunt_file.read(io.read_text(file.path())) catch Mistake(e) { fail bad_file(file, e) }
   if options.save is some(target) { check_name_is_free(target) }
 
   made = planner.plan_hunt(hunt, options.seed)
   if options.save is some(target) { save(target, made) }
 
   if options.html { html_report.render(made) } else { text_report.render(made) }
+}
+
+fn repaired(file: cli.File, plan: cli.File, options: Options) -> Text {
+  hunt = hunt_file.read(io.read_text(file.path())) catch Mistake(e) { fail bad_file(file, e) }
+  saved = plan_file.read(io.read_text(plan.path()), hunt) catch Mistake(e) {
+    fail bad_file(plan, e)
+  }
+
+  if options.save is some(target) { check_name_is_free(target) }
+
+  made = planner.repair_hunt(hunt, saved, options.seed)
+  if options.save is some(target) { save(target, made) }
+
+  if options.html {
+    html_report.render_repair(made, saved)
+  } else {
+    text_report.render_repair(made, saved)
+  }
+}
+
+fn printout(command: Command) -> Text {
+  match command {
+    :example => example
+    :plan(file, options) => planned(file, options)
+    :repair(file, plan, options) => repaired(file, plan, options)
+  }
 }
 
 fn report_error(exit_code: u8, message: Str) -> u8 {
@@ -71,15 +105,10 @@ fn print(text: Str) -> u8 {
 
 fn main() -> u8 {
   command = cli.read<Command>("hunt") catch e { return cli.report(e) }
-  :plan(file, options) = command else return print(example)
-
-  text = printout(file, options) catch e {
+  text = printout(command) catch e {
     return match e {
       io.Error(failure) => report_error(2, failure.unquoted())
-      Mistake(mistake) => {
-        line = if mistake.line is some(number) { ", line {number}" } else { "" }
-        report_error(2, "{file.text()}{line}: {mistake.message}")
-      }
+      BadFile(bad) => report_error(2, bad.message)
       NotSaved(:name_taken(name)) => report_error(2, "{name} already exists. Save to a new name")
       NotSaved(:not_written(reason)) => report_error(3, "the plan couldn't be saved: {reason}")
       NoPlan(reasons) => report_error(1, reasons.lines.join("\n  "))

@@ -243,3 +243,57 @@ test "of two runs that save to one name at once, only one prints its plan" with 
     scenarios.check_concurrent("plan Foxes --save hidden", "plan Owls --save hidden")
   })
 }
+
+test "a bad or missing saved plan exits with 2, and is named with the line or the team"
+    with scenarios {
+  with_tool(() => {
+    write_file("hidden", "cake: Cake\nteam: Red\n  at Swing: Up I go\n")
+    expect run_command("repair yard hidden --save next") == CommandResult {
+      exit_code: 2,
+      stderr: "hunt: hidden, line 3: \"at Swing\" isn't known here. A saved plan can have: cake, team, to PLACE\n",
+    }
+
+    write_file("hidden", "cake: Cake\nteam: Owls\n  to Swing: Up I go\n")
+    expect run_command("repair yard hidden --save next") == CommandResult {
+      exit_code: 2,
+      stderr: "hunt: hidden: the trail of Owls doesn't end at the cake, Cake\n",
+    }
+
+    expect run_command("repair yard x --save next")
+      == CommandResult { exit_code: 2, stderr: "hunt: x: no such file or folder\n" }
+    expect read_file("next") is none
+  })
+}
+
+test "a repair that has a bad hunt file or no trails fails as plan does" with scenarios {
+  with_tool(() => {
+    expect run_command("plan yard --save hidden").exit_code == 0
+    write_file(
+      "edited",
+      each(
+        yard_file.replace("start: Door", "start: Dor"),
+        yard_file.replace("riddle 1: Blow", "riddle 2: Blow"),
+        yard_file
+          .replace("riddle 1: Tools", "#")
+          .replace("riddle 1: A hut", "#")
+          .replace("riddle 2: Frogs", "#"),
+      ),
+    )
+
+    result = run_command("repair edited hidden --seed 3 --save next")
+    expect result.exit_code != 0 and result == run_command("plan edited --seed 3")
+    expect read_file("next") is none
+  })
+}
+
+test "a repair can be saved, but not over the plan that it repairs" with scenarios {
+  with_tool(() => {
+    expect run_command("plan yard --save hidden").exit_code == 0
+    expect run_command("repair yard hidden --save hidden")
+      == CommandResult { exit_code: 2, stderr: "hunt: hidden already exists. Save to a new name\n" }
+
+    page = run_command("repair yard hidden --html --save next").stdout
+    expect page.contains("<p>Envelopes to leave: 6. To take out: 0. To add: 0.</p>")
+    expect read_file("next") == read_file("hidden")
+  })
+}

@@ -26,6 +26,16 @@ pub fn OldTrail.new(hunt: Hunt, team: Team, saved: SavedPlan) -> OldTrail {
   OldTrail { clues: List.filled_by(trail.clues.size, at => usable(hunt, team, trail.clues, at)) }
 }
 
+// The old stops, if there are any and the clue to each is still usable.
+pub fn OldTrail.stops(self) -> List<PlaceId>? {
+  if @clues.size < 2 { return none }
+
+  var stops = List<PlaceId>()
+  for clue in @clues[..@clues.size - 1] { stops.push(try clue?.to) }
+
+  stops
+}
+
 // Whether the new trail has as many clues as the old, and this one is at the same place and has the
 // same answer.
 pub fn OldTrail.stays(self, hunt: Hunt, stops: [PlaceId], index: Size) -> Bool {

@@ -2,7 +2,9 @@
 import ./flaws { Flaw }
 import ./grounds { PlaceId }
 import ./hunt { Hunt }
+import ./old_trail { OldTrail }
 import ./plan { Plan }
+import ./plan_file { SavedPlan }
 import ./search
 import ./times { stopwatch }
 
@@ -48,13 +50,7 @@ fn remedy(flaw: Flaw) -> Text? {
   }
 }
 
-pub fn plan_hunt(hunt: Hunt, seed: Int) -> Plan {
-  proved require hunt.is_unambiguous()
-  claim if succeeds { identical(result.hunt, hunt) }
-
-  check_each_team(hunt)
-
-  stops = search.find_stops(hunt, seed)
+fn check_the_rules(hunt: Hunt, stops: [List<PlaceId>]) {
   broken = flaws.find_all(hunt, stops).filter(flaw => flaw.breaks_a_rule())
   if not broken.is_empty() {
     var lines: List<Text> = ["I found no trails that keep every rule. In my last try:"]
@@ -63,8 +59,50 @@ pub fn plan_hunt(hunt: Hunt, seed: Int) -> Plan {
     lines.push("Another --seed may find trails.")
     fail NoPlan { lines }
   }
+}
 
+pub fn plan_hunt(hunt: Hunt, seed: Int) -> Plan {
+  proved require hunt.is_unambiguous()
+  claim if succeeds { identical(result.hunt, hunt) }
+
+  check_each_team(hunt)
+
+  stops = search.find_stops(hunt, seed)
+  check_the_rules(hunt, stops)
   plan.make(hunt, stops) catch e { panic("trails with no broken rule were refused: {e.name}") }
+}
+
+fn make_keeping(hunt: Hunt, old_trails: [OldTrail], stops: [List<PlaceId>]) -> Plan {
+  proved require hunt.is_unambiguous()
+
+  kept = List.filled_by(stops.size, team => old_trails[team].kept_riddles(hunt, stops[team]))
+  plan.make(hunt, stops, kept)
+}
+
+// If the old stops still keep the rules, no search could leave more envelopes.
+fn with_old_stops(hunt: Hunt, old_trails: [OldTrail]) -> Plan? {
+  proved require hunt.is_unambiguous()
+
+  var stops = List<List<PlaceId>>()
+  for old_trail in old_trails { stops.push(try old_trail.stops()) }
+
+  make_keeping(hunt, old_trails, stops) catch _ { return none }
+}
+
+pub fn repair_hunt(hunt: Hunt, saved: SavedPlan, seed: Int) -> Plan {
+  proved require hunt.is_unambiguous()
+  claim if succeeds { identical(result.hunt, hunt) }
+
+  old_trails = hunt.teams.map(team => OldTrail(hunt, team, saved))
+  if with_old_stops(hunt, old_trails) is some(unchanged) { return unchanged }
+
+  check_each_team(hunt)
+
+  stops = search.find_stops(hunt, seed)
+  check_the_rules(hunt, stops)
+  make_keeping(hunt, old_trails, stops) catch e {
+    panic("trails with no broken rule were refused: {e.name}")
+  }
 }
 
 // There's a warning if any team is more than a tenth off the length that was asked for.

@@ -1,5 +1,6 @@
 import ./grounds { Grounds }
 import ./hunt_file
+import ./plan_file
 import ./samples { all_orders, garden, is_plan, pond, shed, swing, yard, yard_with }
 
 test "a team that can't read any riddle is named, with the riddles that it needs" {
@@ -218,4 +219,32 @@ test "a refusal suggests another seed just when it's the search that gave up" {
   }
 
   panic("two teams don't fit in one place")
+}
+
+type Length = Int where 1 <= it <= 86_400
+
+test "saved clues that keep every rule all stay, whatever the seed, the length or who's left" (
+  seeds: [Int; 2],
+  length: Length,
+  stays_home: [Bool; 3],
+) {
+  var hunt = garden()
+  stops = search.find_stops(hunt, seeds[0], changes_per_team: 200)
+  hidden = plan.make(hunt, stops)
+
+  // The teams that are left read better now, and are listed the other way round.
+  left = [3, 2, 1, 0].filter(team => team == 3 or not stays_home[team])
+  hunt.teams = left.map(team => hidden.hunt.teams[team])
+  for edit team in hunt.teams { team.level += 1 }
+  hunt.length = length
+
+  made = repair_hunt(hunt, plan_file.read(plan_file.write(hidden), hunt), seeds[1])
+  expect made.trails.map(trail => trail.legs) == left.map(team => hidden.trails[team].legs)
+}
+
+test "a saved trail that goes straight to the cake is given a stop" {
+  var hunt = yard()
+  hunt.teams.truncate(1)
+  made = repair_hunt(hunt, plan_file.read("cake: Cake\nteam: Red\nto Cake: Blow and wish", hunt), 1)
+  expect made.trails[0].legs.size > 1
 }
