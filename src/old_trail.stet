@@ -45,6 +45,15 @@ pub fn OldTrail.stays(self, hunt: Hunt, stops: [PlaceId], index: Size) -> Bool {
     and clue.to == (if index == stops.size { hunt.cake } else { stops[index] })
 }
 
+pub fn OldTrail.count_staying(self, hunt: Hunt, stops: [PlaceId]) -> Int {
+  var count = 0
+  for index in 0..@clues.size {
+    if @stays(hunt, stops, index) { count += 1 }
+  }
+
+  count
+}
+
 // For each clue of the new trail, its riddle if its envelope stays.
 pub fn OldTrail.kept_riddles(self, hunt: Hunt, stops: [PlaceId]) -> List<Riddle?> {
   List.filled_by(stops.size + 1, index => {

@@ -98,7 +98,7 @@ pub fn repair_hunt(hunt: Hunt, saved: SavedPlan, seed: Int) -> Plan {
 
   check_each_team(hunt)
 
-  stops = search.find_stops(hunt, seed)
+  stops = search.repair_stops(hunt, old_trails, seed)
   check_the_rules(hunt, stops)
   make_keeping(hunt, old_trails, stops) catch e {
     panic("trails with no broken rule were refused: {e.name}")

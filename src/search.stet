@@ -4,6 +4,9 @@ import random { Rng }
 import ./flaws { Flaw, Route, TeamId }
 import ./grounds { PlaceId }
 import ./hunt { Hunt }
+import ./old_trail { OldTrail }
+
+part search_repair
 
 // The costs are in an order that matters. Breaking a rule costs more than a trail that's one clue
 // too short, and that costs more than the small flaws that leaving out a stop could avoid.
@@ -35,10 +38,11 @@ const rehearsed_strictness = 3
 // last takes any length at all.
 const shorter_percents = [80, 60, 40, 20]
 
-data Score { broken_rules: Int = 0, cost: Int = 0 }
+// `kept` is the count of envelopes that stay, which is 0 except in a repair.
+data Score { broken_rules: Int = 0, kept: Int = 0, cost: Int = 0 }
 
 fn Score.is_better_than(self, other: Score) -> Bool {
-  (@broken_rules > 0, @cost) < (other.broken_rules > 0, other.cost)
+  (@broken_rules > 0, -@kept, @cost) < (other.broken_rules > 0, -other.kept, other.cost)
 }
 
 type Search {
@@ -48,6 +52,9 @@ type Search {
   leg_time: Int,                 // a typical clue and walk, by which other times are measured
   choices: List<List<PlaceId>>,  // each team's possible stops
   is_easy: List<List<Bool>>,     // for each team, the places with no riddle at its own level
+  old_trails: [OldTrail] = [],   // one for each team, in a repair
+  envelope_reward: Int = 0,      // comes off the cost for each envelope that stays
+  min_kept: Int = 0,             // No change may leave fewer envelopes than this.
 }
 
 fn Search.new(hunt: Hunt, aim: Int?, strictness: Int = 1) -> Search {
@@ -103,6 +110,11 @@ fn Search.length_cost(self, route: Route) -> Int {
 fn Search.score(self, route: Route, routes: [Route]) -> Score {
   easy_riddles = route.stops.count(stop => @is_easy[route.team][stop])
   var score = Score { cost: @length_cost(route) + easy_riddle_cost * easy_riddles }
+  if @old_trails.get(route.team) is some(old_trail) {
+    score.kept = old_trail.count_staying(@hunt, route.stops)
+    score.cost -= @envelope_reward * score.kept
+  }
+
   flaws.find_own(@hunt, route, flaw => @add_flaw(edit score, flaw))
   for other in routes {
     if other.team == route.team { continue }
@@ -117,6 +129,7 @@ fn Search.total_score(self, routes: [Route]) -> Score {
   for team, route in routes {
     score = @score(route, routes[..team])
     total.broken_rules += score.broken_rules
+    total.kept += score.kept
     total.cost += score.cost
   }
 
@@ -125,6 +138,10 @@ fn Search.total_score(self, routes: [Route]) -> Score {
 
 // Returns the route's stops with one random change. They never repeat, and there's at least one.
 fn Search.changed_stops(self, route: Route, edit rng: Rng) -> List<PlaceId> {
+  if not @old_trails.is_empty() and rng.below(5) == 0 {
+    if @partly_restored_stops(route, edit rng) is some(restored) { return restored }
+  }
+
   var stops = route.stops
   first = rng.below(stops.size)
   second = rng.below(stops.size)
@@ -222,21 +239,24 @@ fn Search.anneal_from(
   hottest: F64,
   changes: Int,
   edit rng: Rng,
+  coolest: F64 = last_temperature,
 ) -> Draft {
   var routes = first_routes, total = @total_score(routes)
   var best = Draft { stops: routes.map(route => route.stops), score: total }
   var temperature = hottest
-  cooling = (last_temperature / hottest).pow(1.0 / F64(changes))
+  cooling = (coolest / hottest).pow(1.0 / F64(changes))
   for _ in 0..changes {
     temperature *= cooling
     team: TeamId = rng.below(routes.size)
     changed = Route(@hunt, team, @changed_stops(routes[team], edit rng))
     before = @score(routes[team], routes)
     after = @score(changed, routes)
+    if total.kept + after.kept - before.kept < @min_kept { continue }
     if rng.float() >= (F64(before.cost - after.cost) / temperature).exp() { continue }
 
     routes[team] = changed
     total.broken_rules += after.broken_rules - before.broken_rules
+    total.kept += after.kept - before.kept
     total.cost += after.cost - before.cost
     if total.is_better_than(best.score) {
       best = Draft { stops: routes.map(route => route.stops), score: total }

@@ -2,6 +2,7 @@ import ./grounds { Grounds, Seconds, Walk }
 import ./hunt { Place, Riddle }
 import ./hunt_file
 import ./plan
+import ./plan_file
 import ./samples { all_orders, garden, is_plan, yard, yard_with }
 
 fn finishes(hunt: Hunt, stops: [List<PlaceId>]) -> List<Int> {
@@ -237,4 +238,103 @@ test "a team's possible stops are just those that some plan has" (
 
   trails = all_orders([2, 3, 4, 5]).filter(stops => is_plan(small, [stops]))
   expect Set.of(small.possible_stops(small.teams[0])) == Set.of(trails.flat_map(stops => stops))
+}
+
+fn old_trails_in(hunt: Hunt, saved: Str) -> List<OldTrail> {
+  hunt.teams.map(team => OldTrail(hunt, team, plan_file.read(saved, hunt)))
+}
+
+fn count_kept(hunt: Hunt, old_trails: [OldTrail], stops: [List<PlaceId>]) -> Int {
+  List.filled_by(stops.size, team => old_trails[team].count_staying(hunt, stops[team])).sum()
+}
+
+// A saved trail through the yard, with each place's first riddle. It needn't keep any rule.
+fn saved_trail(team: Str, pick: u8) -> Text {
+  hunt = yard()
+  orders = all_orders([samples.swing, samples.shed, samples.pond, samples.cellar])
+  var text = "team: {team}\n"
+  for place in orders[pick % orders.size] + [hunt.cake] {
+    text += "to {hunt.name(place)}: {hunt.places[place].riddles[0].lines.join(" / ")}\n"
+  }
+
+  text
+}
+
+test "in a small yard, a repair leaves as many envelopes as any plan could" (
+  times: [Time; 5],
+  picks: [u8; 2],
+  is_blue_new: Bool,
+  seed: u8,
+) {
+  set_time_limit(120s)
+  var small = yard()
+  small.length = 5 * times[0]
+  small.gap = times[1]
+  small.finish_within = times[2]
+  small.teams[0].clue_time = times[3]
+  small.teams[1].clue_time = times[4]
+  saved =
+    saved_trail("Red", picks[0]) + saved_trail(if is_blue_new { "Gold" } else { "Blue" }, picks[1])
+  old_trails = old_trails_in(small, "cake: Cake\n{saved}")
+
+  var most = List<Int>()
+  for red in all_orders(small.possible_stops(small.teams[0])) {
+    for blue in all_orders(small.possible_stops(small.teams[1])) {
+      if is_plan(small, [red, blue]) { most.push(count_kept(small, old_trails, [red, blue])) }
+    }
+  }
+
+  found = repair_stops(small, old_trails, seed, changes_per_team: 5000)
+  expect found.all(stops => not stops.is_empty())
+  if most.max() is some(count) {
+    expect is_plan(small, found) and count_kept(small, old_trails, found) == count
+  } else {
+    expect found == find_stops(small, seed, changes_per_team: 5000)
+  }
+}
+
+// The hunt as it was planned, and then saved.
+fn saved_plan(hunt: Hunt) -> Text {
+  plan_file.write(plan.make(hunt, find_stops(hunt, 1, changes_per_team: 5000)))
+}
+
+test "a new length costs no envelope" {
+  var hunt = garden()
+  saved = saved_plan(hunt)
+  hunt.places[hunt.find_place("Shed") else panic("it has a shed")].riddles = []
+  old_trails = old_trails_in(hunt, saved)
+  usual = count_kept(hunt, old_trails, repair_stops(hunt, old_trails, 1, changes_per_team: 10_000))
+
+  hunt.length = each(60, 600, 7200)
+  stops = repair_stops(hunt, old_trails, 1, changes_per_team: 10_000)
+  expect is_plan(hunt, stops) and count_kept(hunt, old_trails, stops) == usual >= 30
+}
+
+test "a new team is fitted in with no flaw, and no envelope is touched" {
+  saved = saved_plan(garden())
+  hunt = hunt_file.read(samples.garden_file + "\nteam: Pink Pigs\nreading level: 2")
+  old_trails = old_trails_in(hunt, saved)
+  stops = repair_stops(hunt, old_trails, each(1..4), changes_per_team: 10_000)
+  expect count_kept(hunt, old_trails, stops) == saved.count("\n  to ")
+  expect flaws.find_all(hunt, stops) == []
+}
+
+test "a repair that can leave nothing fills the time, even in a tight house" {
+  hunt = house_with_side_door(rooms: 4, garden_spots: 25)
+  stops = repair_stops(hunt, List.filled(4, OldTrail {}), 1, changes_per_team: 5000)
+  expect finishes(hunt, stops).all(finish => 27 * 60 <= finish <= 33 * 60)
+}
+
+test "however little it searches, a repair finds trails whenever plan does, or else fails alike" (
+  rooms: RoomCount,
+  gap: Time,
+  seed: Int,
+) {
+  var hunt = house_with_side_door(rooms, garden_spots: 5)
+  hunt.gap = gap
+  hunt.finish_within = 10
+  old_trails = old_trails_in(hunt, "cake: Kitchen\nteam: 0\nto Room 0: Room 0\nto Kitchen: Gone")
+  stops = repair_stops(hunt, old_trails, seed, changes_per_team: 10)
+  expect is_plan(hunt, stops) or stops == find_stops(hunt, seed, changes_per_team: 10)
+  expect repair_stops(hunt, old_trails, seed, changes_per_team: 10) == stops
 }

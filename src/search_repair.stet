@@ -1,0 +1,134 @@
+// The search for a repair's trails, which begins with the old ones and leaves as many of their
+// envelopes as it can.
+part of search
+
+// A repair first makes many quick tries for the most envelopes. In some an envelope is worth less
+// than a broken rule, and in others more. They end while they're still too hot for the small flaws
+// to count.
+const quick_tries = 30
+const quick_try_fraction = 10  // Each has one in this many of the usual changes.
+const envelope_rewards = [2000, 5000, 10_000]
+const quick_last_temperature = 500.0
+
+// Then it has three tries that each begin with the best so far. The first looks for more envelopes,
+// and the others for the length and the other wishes, without leaving any fewer.
+data FollowUp { envelope_reward: Int, strictness: Int, hottest: F64 }
+
+const follow_ups = [
+  FollowUp { envelope_reward: 5000, strictness: 2, hottest: 3000.0 },
+  FollowUp { envelope_reward: 0, strictness: 1, hottest: 10_000.0 },
+  FollowUp { envelope_reward: 0, strictness: 3, hottest: 1000.0 },
+]
+
+// Makes `place` the stop at `index`, if the team can have such a stop. If the trail has it
+// elsewhere, the two stops change places.
+fn Search.put_stop(self, team: TeamId, edit stops: List<PlaceId>, index: Int, place: PlaceId) {
+  if not (0 <= index < stops.size and @choices[team].has(place)) { return }
+  if stops.find(place) is some(other) { stops.swap(index, other) } else { stops[index] = place }
+}
+
+// Brings back the team's old count of clues, and as much as it can of the old clues from `first` up
+// to `end`. Returns none if there are too few places for that count, or it leaves no stop.
+fn Search.restored_stops(
+  self,
+  route: Route,
+  first: Int,
+  end: Int,
+  edit rng: Rng,
+) -> List<PlaceId>? {
+  clues = @old_trails[route.team].clues
+  choices = @choices[route.team]
+  count = clues.size - 1
+  if count < 1 or count > choices.size { return none }
+
+  var stops = route.stops
+  stops.truncate(count)
+  while stops.size < count { stops.push_unique(choices[rng.below(choices.size)]) }
+
+  for index in first..end {
+    clue = clues[index] else continue
+    @put_stop(route.team, edit stops, index - 1, clue.from)
+    @put_stop(route.team, edit stops, index, clue.to)
+  }
+
+  stops
+}
+
+// Brings back one old clue, a run of them, or all of them.
+fn Search.partly_restored_stops(self, route: Route, edit rng: Rng) -> List<PlaceId>? {
+  count = @old_trails[route.team].clues.size
+  if count == 0 { return none }
+  if count != route.stops.size + 1 { return @restored_stops(route, 0, count, edit rng) }
+
+  first = rng.below(count)
+  @restored_stops(route, first, first + 1 + rng.below(rng.below(count - first) + 1), edit rng)
+}
+
+fn routes_for(hunt: Hunt, stops: [List<PlaceId>]) -> List<Route> {
+  List.filled_by(stops.size, team => Route(hunt, team, stops[team]))
+}
+
+// The old trails, with random stops in place of those that are gone.
+fn Search.old_routes(self, edit rng: Rng) -> List<Route> {
+  List.filled_by(@hunt.teams.size, team => {
+    route = @first_route(team, edit rng)
+    stops = @restored_stops(route, 0, @old_trails[team].clues.size, edit rng) else return route
+    Route(@hunt, team, stops)
+  })
+}
+
+// Scores the stops afresh, so that drafts from searches with different aims can be compared.
+fn Search.draft(self, take stops: List<List<PlaceId>>) -> Draft {
+  score = @total_score(routes_for(@hunt, stops))
+  Draft { stops, score }
+}
+
+// Anneals the old trails. A team only leaves envelopes if its count of clues stays the same, so
+// this aims for the finish of one such team, whatever the hunt's length is now.
+fn Search.quick_try(self, changes: Int, edit rng: Rng) -> Draft {
+  keepers = @old_routes(edit rng).filter(route => @score(route, []).kept > 0)
+  var search = copy self
+  if rng.choice(keepers) is some(route) { search.aim = route.finish }
+  search.envelope_reward = envelope_rewards[rng.below(envelope_rewards.size)]
+  search.strictness = 1 + rng.below(2)
+
+  routes = search.old_routes(edit rng)
+  @draft(
+    search.anneal_from(routes, first_temperature, changes, edit rng, quick_last_temperature).stops
+  )
+}
+
+// Like `find_stops`, but leaving envelopes comes before the length and the other wishes. If it
+// finds no stops that keep the rules, its answer is that of `find_stops`.
+pub fn repair_stops(
+  hunt: Hunt,
+  old_trails: [OldTrail],
+  seed: Int,
+  changes_per_team: Size = usual_changes_per_team,
+) -> List<List<PlaceId>> {
+  require hunt.teams.size > 0, old_trails.size == hunt.teams.size
+
+  var rng = random.new(seed)
+  changes = changes_per_team * hunt.teams.size
+  var search = Search { ..Search(hunt, hunt.length), old_trails }
+  var best = search.quick_try(changes / quick_try_fraction, edit rng)
+  for _ in 1..quick_tries {
+    draft = search.quick_try(changes / quick_try_fraction, edit rng)
+    if draft.score.is_better_than(best.score) { best = draft }
+  }
+
+  if best.score.broken_rules > 0 or best.score.kept == 0 {
+    planned = search.draft(find_stops(hunt, seed, changes_per_team))
+    if best.score.broken_rules > 0 and planned.score.broken_rules > 0 { return planned.stops }
+    if planned.score.is_better_than(best.score) { best = planned }
+  }
+
+  for next in follow_ups {
+    search.envelope_reward = next.envelope_reward
+    search.strictness = next.strictness
+    search.min_kept = if next.envelope_reward == 0 { best.score.kept } else { 0 }
+    best = search.anneal_from(routes_for(hunt, best.stops), next.hottest, changes / 2, edit rng)
+  }
+
+  best.stops
+}
