@@ -25,6 +25,8 @@ class Garden:
         rng = random.Random(seed)
         self.seed = seed
         self.minutes = minutes
+        self.start, self.cake = START, CAKE
+        self.names = [f"P{p}" for p in range(places)]
         self.places = range(places)
         self.teams = {
             f"T{n}": (rng.randint(1, 3), rng.choice(list(PACES)), rng.choice([100, 120, 150]))
@@ -37,8 +39,7 @@ class Garden:
         pairs += [rng.sample(others, 2) for _ in range(places // 2)]
         self.walks = {tuple(sorted(pair)): 5 * rng.randint(1, 8) for pair in pairs}
         self.sees = {pair for pair in itertools.combinations(others, 2) if rng.random() < sight}
-        self.lookout = others[-1]
-        self.sees.add((CAKE, self.lookout))
+        self.sees.add((CAKE, others[-1]))
         self.riddles = {
             (f"Riddle {p}-{level}", *VERSE[: (p + level) % 6]): (p, level)
             for p in self.places
@@ -49,14 +50,15 @@ class Garden:
         self.order = rng.sample(self.places, places)
 
     def file(self):
-        lines = [f"start: P{START}", f"cake: P{CAKE}", f"length: {self.minutes}m"]
+        names = self.names
+        lines = [f"start: {names[self.start]}", f"cake: {names[self.cake]}", f"length: {self.minutes}m"]
         for name, (level, pace, clue_time) in self.teams.items():
             lines += [f"team: {name}", f"reading level: {level}", f"pace: {pace}"]
             lines += [f"clue time: {clue_time}s"]
         for p in self.order:
-            lines += [f"place: P{p}"]
-            lines += [f"walk to P{b}: {time}s" for (a, b), time in self.walks.items() if a == p]
-            lines += [f"sees: P{b}" for a, b in sorted(self.sees) if a == p]
+            lines += [f"place: {names[p]}"]
+            lines += [f"walk to {names[b]}: {time}s" for (a, b), time in self.walks.items() if a == p]
+            lines += [f"sees: {names[b]}" for a, b in sorted(self.sees) if a == p]
             lines += [f"hide: spot {p}"] if p % 2 else []
             for riddle, (answer, level) in self.riddles.items():
                 lines += [f"riddle {level}: {' / '.join(riddle)}"] if answer == p else []
@@ -75,19 +77,22 @@ def stopwatch(seconds):
     return f"{seconds // 60}:{seconds % 60:02}"
 
 
-def print_hunt(garden):
+def run(garden, old_plan, options):
+    """Plans garden.txt, or repairs `old_plan` if there is one."""
+    operands = ["repair", "garden.txt", old_plan] if old_plan else ["plan", "garden.txt"]
+    command = [os.environ["PROGRAM"], *operands, "--seed", str(garden.seed + 1), *options]
+    return subprocess.run(command, text=True, capture_output=True, check=True).stdout
+
+
+def print_hunt(garden, old_plan=None, save=None):
     """Returns what the text and the page both say."""
-
-    def plan(options):
-        command = [os.environ["PROGRAM"], "plan", "garden.txt", "--seed", str(garden.seed + 1)]
-        return subprocess.check_output(command + options, text=True)
-
     with open("garden.txt", "w") as file:
         file.write(garden.file())
     with ThreadPoolExecutor() as pool:
-        text, page = pool.map(plan, [[], ["--html"]])
-    printout = read_text(text)
-    for part, in_text, on_page in zip(printout._fields, printout, read_page(page)):
+        runs = [["--save", save] if save else [], ["--html"]]
+        text, page = pool.map(lambda options: run(garden, old_plan, options), runs)
+    printout, webpage = read_text(text, bool(old_plan)), read_page(page, bool(old_plan))
+    for part, in_text, on_page in zip(printout._fields, printout, webpage):
         assert in_text == on_page, f"the page and the text differ in their {part}"
     return printout
 
@@ -95,7 +100,8 @@ def print_hunt(garden):
 def hide_slips(printout, time):
     """Follows the setup walk with the pile of slips, and returns the envelopes by place and team."""
     pile, hidden, visited, walking = list(printout.slips), {}, [], 0
-    for directions, envelopes in printout.stations:
+    for directions, envelopes, take_out in printout.stations:
+        assert not take_out, "nothing is hidden yet"
         place = int(directions.split()[0].strip("P,"))
         if visited:
             seconds = time[visited[-1]][place]
@@ -123,30 +129,32 @@ def hide_slips(printout, time):
     return hidden
 
 
-def play(garden):
-    """Checks the rules, and returns whether the hunt took about as long as was asked."""
-    printout, time = print_hunt(garden), garden.quickest()
-    hidden = hide_slips(printout, time)
+def follow_clues(garden, printout, hidden, left=()):
+    """Checks the rules, and returns whether the hunt took about as long as was asked.
 
+    `left` has the envelopes that a repair left where they were.
+    """
+    hidden, time = dict(hidden), garden.quickest()
+    start, cake, names = garden.start, garden.cake, garden.names
     stays, finishes = [], []
     for team, trail in zip(garden.teams, printout.trails, strict=True):
         level, pace, clue_time = garden.teams[team]
-        here, clock, seen, timetable = START, 0, {START}, []
-        while here != CAKE:
+        here, clock, seen, timetable = start, 0, {start}, []
+        while here != cake:
             envelope = hidden.pop((here, team))
             there, riddle_level = garden.riddles[envelope.riddle]
             assert envelope.label == f"{team}, clue {len(seen)} of {len(trail.rows)}"
-            assert envelope.answer == f"P{there}", "the parents are told the wrong answer"
+            assert envelope.answer == names[there], "the parents are told the wrong answer"
             assert riddle_level <= level, "a riddle is too hard"
             readable = [n for at, n in garden.riddles.values() if at == there and n <= level]
-            assert riddle_level == max(readable), "a riddle is easier than it need be"
+            assert riddle_level == max(readable) or envelope in left, "a riddle is easier than it need be"
             assert there not in seen, "a second visit"
             clock += clue_time + math.ceil(time[here][there] * PACES[pace])
-            if there != CAKE:
-                assert there != garden.lookout, "a stop in sight of the cake"
-                assert time[here][there] < time[here][CAKE] + time[CAKE][there], "past the cake"
+            if there != cake:
+                assert not garden.sees & {(there, cake), (cake, there)}, "a stop in sight of the cake"
+                assert time[here][there] < time[here][cake] + time[cake][there], "past the cake"
                 stays.append((there, clock, clock + clue_time))
-            timetable.append((stopwatch(clock), f"P{there}" + " (the cake)" * (there == CAKE)))
+            timetable.append((stopwatch(clock), names[there] + " (the cake)" * (there == cake)))
             seen.add(there)
             here = there
         assert len(timetable) > 1, "a trail goes straight to the cake"
@@ -162,8 +170,14 @@ def play(garden):
     return is_on_time
 
 
-for seed in range(8):
-    assert play(Garden(seed, places=20, teams=4)), "an ordinary garden"
-    play(Garden(seed, places=8 + seed // 2, teams=4))  # Too small to fill the time.
-assert play(Garden(0, places=20, teams=4, sight=1)), "an open lawn"
-assert play(Garden(0, places=100, teams=12, minutes=90, sight=0.03)), "a school fair"
+def play(garden):
+    printout = print_hunt(garden)
+    return follow_clues(garden, printout, hide_slips(printout, garden.quickest()))
+
+
+if __name__ == "__main__":
+    for seed in range(8):
+        assert play(Garden(seed, places=20, teams=4)), "an ordinary garden"
+        play(Garden(seed, places=8 + seed // 2, teams=4))  # Too small to fill the time.
+    assert play(Garden(0, places=20, teams=4, sight=1)), "an open lawn"
+    assert play(Garden(0, places=100, teams=12, minutes=90, sight=0.03)), "a school fair"
