@@ -4,7 +4,7 @@ import ./hunt { Hunt }
 import ./plan { Plan }
 import ./planner
 import ./plan_file { SavedPlan }
-import ./repair_walk { Visit }
+import ./repair_walk { NewEnvelope, Visit }
 import ./setup { Envelope, Station }
 import ./times { stopwatch }
 import ./trail { Trail }
@@ -49,7 +49,7 @@ fn station_item(hunt: Hunt, station: Station) -> Html {
 fn visit_item(hunt: Hunt, visit: Visit) -> Html {
   var items = List<Html>()
   for envelope in visit.take_out { items.push("<li>Take out {envelope.label}</li>\n") }
-  for envelope in visit.add {
+  for NewEnvelope { envelope, .. } in visit.add {
     answer = hunt.name(envelope.leg.to)
     riddle = envelope.leg.riddle.lines.join(" / ")
     items.push("<li>Add {envelope.label()}, which leads to {answer}: <i>{riddle}</i></li>\n")

@@ -12,6 +12,7 @@ pub data SavedTrail { team: Text, team_on_labels: Text, clues: List<SavedClue> }
 // Its names are spelled as the hunt spells them, or else as the saved file first did. So from here
 // on, two names are the same just when they're equal.
 pub type SavedPlan { pub readonly cake: Text, pub readonly trails: List<SavedTrail> }
+  claim @trails.all_distinct(trail => trail.team)
 
 pub fn write(made: Plan) -> Text {
   hunt = made.hunt
@@ -55,6 +56,8 @@ pub fn read(text: Str, hunt: Hunt) -> SavedPlan {
 
   var trails = List<SavedTrail>()
   for entry in entries {
+    invariant trails.all_distinct(trail => trail.team)
+
     if entry.word == "team" {
       team = teams.of(entry.value)
       if trails.any(trail => trail.team == team) {

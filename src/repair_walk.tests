@@ -13,7 +13,7 @@ fn steps(made: Plan, saved: Str) -> List<Text> {
   repair(made, saved).visits.flat_map(visit => {
     [visit.directions]
       + visit.take_out.map(each => "- {each.label}")
-      + visit.add.map(each => "+ {each.label()}")
+      + visit.add.map(each => "+ {each.envelope.label()}")
   })
 }
 

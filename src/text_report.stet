@@ -5,7 +5,7 @@ import ./hunt { Hunt }
 import ./plan { Plan }
 import ./planner
 import ./plan_file { SavedPlan }
-import ./repair_walk { Repair }
+import ./repair_walk { NewEnvelope, Repair }
 import ./setup { Envelope, Setup }
 import ./times { stopwatch }
 
@@ -68,7 +68,7 @@ fn repair_section(hunt: Hunt, walk: Repair) -> Text {
   for index, visit in walk.visits {
     text += "\n" + hanging("{index + 1}. ", visit.directions)
     for envelope in visit.take_out { text += hanging("   [ ] ", "Take out {envelope.label}") }
-    for envelope in visit.add {
+    for NewEnvelope { envelope, .. } in visit.add {
       answer = hunt.name(envelope.leg.to)
       text += envelope_item("Add {envelope.label()}, which leads to {answer}:", envelope)
     }
