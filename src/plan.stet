@@ -5,7 +5,7 @@ import ./hunt { Hunt, Riddle }
 import ./spelling { wording }
 import ./trail {
   Leg, Trail, has_right_riddle, has_stops, have_one_timetable, is_timed, is_unbroken,
-  stops_fix_the_timetable,
+  stops_fix_the_timetable, uses_kept,
 }
 
 pub type BrokenRule = no_riddle | repeats_place | spoils_cake | shares_stop | uneven
@@ -147,7 +147,7 @@ fn new_riddles(legs: [Leg], kept: [Riddle?]) -> List<Riddle> {
   legs.map(leg => leg.riddle).filter(riddle => not kept.has(riddle))
 }
 
-spec fn is_plan_for(plan: Plan, hunt: Hunt, stops: [List<PlaceId>]) -> Bool {
+pub spec fn is_plan_for(plan: Plan, hunt: Hunt, stops: [List<PlaceId>]) -> Bool {
   identical(plan.hunt, hunt)
     and plan.trails.size == stops.size
     and every i, each in plan.trails { has_stops(each, stops[i]) }
@@ -162,6 +162,10 @@ pub fn make(hunt: Hunt, stops: [List<PlaceId>], kept: [List<Riddle?>] = []) -> P
   // The rules are kept for the hunt that was given, and for the stops that were asked for.
   claim if succeeds { is_plan_for(result, hunt, stops) }
 
+  claim if succeeds {
+    every i, each in result.trails { i >= kept.size or uses_kept(hunt, each, kept[i]) }
+  }
+
   // The stops are only refused if no choice of riddles could make them keep the rules.
   claim if fails {
     every plan: Plan { not is_plan_for(plan, hunt, stops) }
@@ -171,6 +175,7 @@ pub fn make(hunt: Hunt, stops: [List<PlaceId>], kept: [List<Riddle?>] = []) -> P
   for index, team in hunt.teams {
     // Any plan for these stops has the timetables so far, so it would break the same rule.
     invariant trails.size == index
+    invariant every i, each in trails { i >= kept.size or uses_kept(hunt, each, kept[i]) }
     invariant every plan: Plan {
       if is_plan_for(plan, hunt, stops) {
         every i in 0..index { have_one_timetable(plan.trails[i], trails[i]) }

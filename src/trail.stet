@@ -42,6 +42,19 @@ pub spec fn is_timed(hunt: Hunt, team: Team, legs: [Leg]) -> Bool {
   }
 }
 
+// Each leg has the riddle that was kept for it, unless that would break a rule.
+pub spec fn uses_kept(hunt: Hunt, trail: Trail, kept: [Riddle?]) -> Bool {
+  every i, leg in trail.legs {
+    if i < kept.size and kept[i] is some(riddle) and is_usable(hunt, trail.team, leg.to, riddle) {
+      leg.riddle == riddle
+    }
+  }
+}
+
+pub spec fn is_usable(hunt: Hunt, team: Team, to: PlaceId, riddle: Riddle) -> Bool {
+  to < hunt.places.size and hunt.places[to].riddles.has(riddle) and riddle.level <= team.level
+}
+
 // The trails go to the same places at the same times, though their riddles may differ.
 pub spec fn have_one_timetable(one: Trail, other: Trail) -> Bool {
   one.team == other.team and one.legs.size == other.legs.size and every i, leg in one.legs {
@@ -98,6 +111,8 @@ pub fn lay(
       and every leg in trail.legs { has_right_riddle(hunt, team, leg) }
   }
 
+  claim if result is some(trail) { uses_kept(hunt, trail, kept) }
+
   claim if result is none {
     any to in stops + [hunt.cake] {
       to < hunt.places.size
@@ -110,6 +125,11 @@ pub fn lay(
   for at, to in places {
     invariant from == if at == 0 { hunt.start } else { places[at - 1] }
     invariant at == 0 or (legs[0].from == hunt.start and legs[at - 1].to == from)
+    invariant every i, leg in legs {
+      if i < kept.size and kept[i] is some(riddle) and is_usable(hunt, team, leg.to, riddle) {
+        leg.riddle == riddle
+      }
+    }
 
     riddles = hunt.places[to].riddles
     riddle = try (kept_riddle(riddles, team, kept, at) else pick_riddle(riddles, team, given))
