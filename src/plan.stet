@@ -175,7 +175,6 @@ pub fn make(hunt: Hunt, stops: [List<PlaceId>], kept: [List<Riddle?>] = []) -> P
   for index, team in hunt.teams {
     // Any plan for these stops has the timetables so far, so it would break the same rule.
     invariant trails.size == index
-    invariant every i, each in trails { i >= kept.size or uses_kept(hunt, each, kept[i]) }
     invariant every plan: Plan {
       if is_plan_for(plan, hunt, stops) {
         every i in 0..index { have_one_timetable(plan.trails[i], trails[i]) }

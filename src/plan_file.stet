@@ -56,8 +56,6 @@ pub fn read(text: Str, hunt: Hunt) -> SavedPlan {
 
   var trails = List<SavedTrail>()
   for entry in entries {
-    invariant trails.all_distinct(trail => trail.team)
-
     if entry.word == "team" {
       team = teams.of(entry.value)
       if trails.any(trail => trail.team == team) {

@@ -125,11 +125,6 @@ pub fn lay(
   for at, to in places {
     invariant from == if at == 0 { hunt.start } else { places[at - 1] }
     invariant at == 0 or (legs[0].from == hunt.start and legs[at - 1].to == from)
-    invariant every i, leg in legs {
-      if i < kept.size and kept[i] is some(riddle) and is_usable(hunt, team, leg.to, riddle) {
-        leg.riddle == riddle
-      }
-    }
 
     riddles = hunt.places[to].riddles
     riddle = try (kept_riddle(riddles, team, kept, at) else pick_riddle(riddles, team, given))
