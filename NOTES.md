@@ -1,9 +1,7 @@
 # Notes
 
 ## Open questions about the spec
-- A repair "otherwise fails as `plan` does", but saved clues that keep every rule must stay "whatever
-  the seed". These clash when `plan`'s search misses trails that exist. So a repair uses any trails
-  that it finds, and only fails, in `plan`'s words, if neither search finds any.
+None.
 
 ## Rules that must always hold
 1. Every clue sends its team to that team's next stop and nowhere else, and the last one sends it to
@@ -23,6 +21,9 @@
 13. If no team is new, and the remaining teams' saved clues still keep every rule, all of those clues
     stay, whatever the seed or length.
 14. `--save` never replaces a file, and saves nothing unless trails are found.
+15. Each printed arrival allows for the extra time of every stop before it on that trail, exactly once.
+16. A file with no `extra time` line gives the same printouts, for the same seed, as it did before there
+    was such a line.
 
 ## Other rules
 - Sharing a stop means being there at the same time. The start isn't a stop, and all the teams get
@@ -33,7 +34,10 @@
 - Teams are expected to take the quickest way between stops. If a way by the cake is just as quick,
   that counts as passing it.
 - The first clue takes its clue time at the start. A team holds a stop from its arrival for one clue
-  time, and a walk is rounded up to a second.
+  time and the place's extra time. So it can be seen there for all of that time, and the `gap` only
+  begins after it. A walk is rounded up to a second.
+- An `extra time` at the start or the cake's place has no effect and isn't shown, but is still refused
+  if it's bad or repeated.
 - Every trail has at least one stop before the cake. The start is never a stop, even with riddles.
 - A team gets the hardest riddle that it can read, and then the one that other teams have had least.
   Places with a riddle at exactly its level are slightly preferred.
@@ -70,6 +74,8 @@
   stays saved if the printout is lost.
 - A saved plan's `cake` line may be anywhere, but a clue has to be below a team. A trail that goes
   straight to the cake is read, and is then replaced, since it has no stop.
+- A repair uses any trails that it finds, even where `plan` finds none. It only fails, in `plan`'s
+  words, if neither search finds any.
 - In a repair, the riddles that stay count among those that other teams have had.
 - A first clue is taken out at the start, even if the start has moved. As in the setup walk, the
   start's `hide` isn't shown.
