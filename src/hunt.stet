@@ -24,6 +24,7 @@ pub data Place {
   name: Text,
   hiding_spot: Text? = none,
   riddles: List<Riddle> = [],  // Their answer is this place.
+  extra_time: Seconds? = none,  // for any team that stops here, on top of its clue time
 }
 
 pub data Hunt {

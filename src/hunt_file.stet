@@ -156,13 +156,14 @@ fn Survey.add_place(edit self, section: Section) {
       for name in entry.value.split(',') {
         @sight_lines.push((here, @other_place(here, entry, name)))
       }
-    } else if entry.word != "hide" {
-      known = "hide, sees, walk to PLACE, riddle LEVEL"
+    } else if entry.word != "hide" and entry.word != "extra time" {
+      known = "hide, extra time, sees, walk to PLACE, riddle LEVEL"
       fail entry.mistake("\"{entry.key}\" isn't known here. A place can have: {known}")
     }
   }
 
   place.hiding_spot = single(section.entries, "hide")?.value
+  if single(section.entries, "extra time") is some(entry) { place.extra_time = read_time(entry) }
   @places.push(place)
 }
 

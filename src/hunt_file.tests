@@ -67,13 +67,33 @@ test "mistakes in a place" {
     == "12: expected a time such as 40s, 2m or 1m30s, from a second to a day"
   expect refusal(small + "\nriddle -1: A") == "12: a reading level is a whole number, from 0 up"
   expect refusal(small + "\nriddle: A")
-    == `12: "riddle" isn't known here. A place can have: hide, sees, walk to PLACE, riddle LEVEL`
+    == `12: "riddle" isn't known here. A place can have: hide, extra time, sees, walk to PLACE, riddle LEVEL`
   expect refusal(small + "\nplace: SWING")
     == "12: there's already a place with this name, on line 7"
   expect refusal(small + "\nhide: on it\nhide: under it") == `13: "hide" is already on line 12`
   expect refusal(small + "\nplace: " + each("A, B", "A: B"))
     == "12: a place's name can't have a comma or a colon"
   expect refusal(small + "\nplace: Pond") == `12: no "walk to" lines join this place to the start`
+}
+
+test "any place may have one extra time, which is written and limited like the other times" {
+  heading = "place: " + each("Door", "Swing", "Table")
+  for (time, seconds) in [("1s", 1), ("1m30s", 90), ("24h", 86_400)] {
+    hunt = read(small.replace(heading, "{heading}\nExtra Time: {time}"))
+    expect hunt.places.filter_map(place => place.extra_time).map(extra => Int(extra)) == [seconds]
+  }
+
+  expect refusal(
+    small.replace(heading, "{heading}\nextra time: {each("0s", "30", "24h1s", "-1m")}")
+  ).ends_with(": expected a time such as 40s, 2m or 1m30s, from a second to a day")
+}
+
+test "an extra time is refused if it's repeated, or isn't under a place" {
+  expect refusal(small + "\nextra time: 1m\nextra time: " + each("1m", "2m"))
+    == `13: "extra time" is already on line 12`
+  expect refusal("extra time: 1m\n" + small).starts_with(`1: "extra time" isn't known here`)
+  expect refusal(small.replace("team: Red", "team: Red\nextra time: 1m"))
+    .starts_with(`4: "extra time" isn't known here`)
 }
 
 test "mistakes in a team" {
@@ -110,13 +130,14 @@ data DrawnPlace {
   sees: [Bool; place_count],
   has_one_sees_line: Bool,
   has_spot: Bool,
+  extra_time: Seconds?,
   riddles: List<(Level, LineCount)>,
 }
 
 fn name_of(id: Int) -> Text { "Place {id % place_count}" }
 
 fn place_from(id: Int, drawn: DrawnPlace) -> Place {
-  var place = Place { name: name_of(id) }
+  var place = Place { name: name_of(id), extra_time: drawn.extra_time }
   if drawn.has_spot { place.hiding_spot = "spot {id}: on top" }
   for number, (level, line_count) in drawn.riddles {
     lines = List.filled_by(line_count, line => "Riddle {id}-{number}, line {line}")
@@ -134,6 +155,7 @@ fn place_section(id: Int, drawn: DrawnPlace) -> Text {
   place = place_from(id, drawn)
   var text = "place: {place.name}\nwalk to {name_of(id + 1)}: {drawn.walk}s\n"
   if place.hiding_spot is some(spot) { text += "hide: {spot}\n" }
+  if place.extra_time is some(extra) { text += "extra time: {extra}s\n" }
   for riddle in place.riddles {
     text += "riddle {riddle.level}: {riddle.lines.join(" / ")}\n"
   }
