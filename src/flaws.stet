@@ -26,7 +26,7 @@ pub fn Route.new(hunt: Hunt, team: TeamId, take stops: List<PlaceId>) -> Route {
   steps.reserve(stops.size)
   for index, to in stops {
     arrives = leaves + hunt.walking_time(members, from, to)
-    leaves = arrives + members.clue_time
+    leaves = arrives + hunt.time_at_stop(members, to)
     steps.push(Step { from, to, arrives, leaves })
     step_at[to] = u32(index)
     from = to

@@ -57,6 +57,17 @@ test "teams aren't in sight of each other if one arrives as the other leaves" {
     == ["Red and Blue can see each other at 2:18, from Shed and Pond."]
 }
 
+test "a team can be seen at a slow stop for its extra time too" {
+  // Red would leave the shed at 140, and Blue gets to the pond at 150.
+  var hunt = yard_with("within: 1m", "within: 5m")
+  hunt.places[shed].extra_time = 10
+  expect described(hunt, [[shed], [swing, pond]]) == []
+
+  hunt.places[shed].extra_time = 11
+  expect described(hunt, [[shed], [swing, pond]])
+    == ["Red and Blue can see each other at 2:30, from Shed and Pond."]
+}
+
 test "one team on the heels of another" {
   hunt = yard_with("within: 1m", "within: 5m")
   expect described(hunt, [[shed, swing], [pond, shed, swing]])
@@ -72,8 +83,11 @@ test "the flaws that break a rule are just those that a plan refuses" (
   red: List<Stop>,
   blue: List<Stop>,
   gap: Gap,
+  extras: [Gap?; 7],
 ) {
   var hunt = yard()
+  for place, extra in extras { hunt.places[place].extra_time = extra }
+
   hunt.gap = gap
   hunt.teams[0].level = 2
   hunt.teams[1].pace = :slow

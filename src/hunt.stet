@@ -23,7 +23,7 @@ pub data Riddle { level: Level, lines: List<Text> }
 pub data Place {
   name: Text,
   hiding_spot: Text? = none,
-  riddles: List<Riddle> = [],  // Their answer is this place.
+  riddles: List<Riddle> = [],   // Their answer is this place.
   extra_time: Seconds? = none,  // for any team that stops here, on top of its clue time
 }
 
@@ -100,6 +100,18 @@ pub fn Hunt.possible_stops(self, team: Team) -> List<PlaceId> {
   }
 
   suitable.filter(place => reached.has(place))
+}
+
+// The seconds that the parents listed as the place's extra time, or 0 if they listed none.
+pub spec fn listed_extra(hunt: Hunt, place: PlaceId) -> Int {
+  if place < hunt.places.size and hunt.places[place].extra_time is some(extra) { extra } else { 0 }
+}
+
+// From the team's arrival at a stop until it walks on.
+pub fn Hunt.time_at_stop(self, team: Team, stop: PlaceId) -> Int {
+  claim result == team.clue_time + listed_extra(self, stop)
+
+  Int(team.clue_time) + (@places[stop].extra_time else 0)
 }
 
 pub fn Hunt.walking_time(self, team: Team, from: PlaceId, to: PlaceId) -> Int {

@@ -1,7 +1,7 @@
 // A set of trails that keeps every rule. Only a Plan is ever printed, and only `make` builds one,
 // so a slip in the search can't reach the party.
 import ./grounds { PlaceId, are_in_sight, may_pass }
-import ./hunt { Hunt, Riddle }
+import ./hunt { Hunt, Riddle, listed_extra }
 import ./spelling { wording }
 import ./trail {
   Leg, Trail, has_right_riddle, has_stops, have_one_timetable, is_timed, is_unbroken,
@@ -49,17 +49,20 @@ pub type Plan { pub readonly hunt: Hunt, pub readonly trails: List<Trail> }
     every other in @trails { one.finish() - other.finish() <= @hunt.finish_within }
   }
 
-// A team is at a stop from the second that it arrives to the second that it has solved its clue.
-spec fn is_at(trail: Trail, place: PlaceId, second: Int) -> Bool {
+// A team is at a stop from the second that it arrives to the second that it has solved its clue,
+// which takes any extra time too.
+spec fn is_at(hunt: Hunt, trail: Trail, place: PlaceId, second: Int) -> Bool {
   any leg in trail.legs {
-    leg.to == place and leg.arrives <= second <= leg.arrives + trail.team.clue_time
+    leg.to == place
+      and leg.arrives <= second <= leg.arrives + trail.team.clue_time + listed_extra(hunt, place)
   }
 }
 
 // Whatever the gap, there's no second at which two teams are at one stop.
 pub proof fn teams_never_meet(plan: Plan, one: Size, other: Size, place: PlaceId, second: Int) {
   require one < plan.trails.size, other < plan.trails.size, one != other, place != plan.hunt.cake
-  claim not (is_at(plan.trails[one], place, second) and is_at(plan.trails[other], place, second))
+  claim not (is_at(plan.hunt, plan.trails[one], place, second)
+    and is_at(plan.hunt, plan.trails[other], place, second))
 }
 
 // No team gets to the cake more than `finish_within` after another. This doesn't
@@ -106,8 +109,8 @@ spec fn stay_apart(hunt: Hunt, one: Trail, other: Trail) -> Bool {
   every a in one.legs {
     every b in other.legs {
       if a.to == b.to and a.to != hunt.cake {
-        a.arrives + one.team.clue_time + hunt.gap <= b.arrives
-          or b.arrives + other.team.clue_time + hunt.gap <= a.arrives
+        a.arrives + one.team.clue_time + listed_extra(hunt, a.to) + hunt.gap <= b.arrives
+          or b.arrives + other.team.clue_time + listed_extra(hunt, b.to) + hunt.gap <= a.arrives
       }
     }
   }
@@ -138,7 +141,10 @@ fn share_a_stop(hunt: Hunt, one: Trail, other: Trail) -> Bool {
 
   one.legs.any(a => other.legs.any(b => {
     later_arrival = max(a.arrives, b.arrives)
-    first_departure = min(a.arrives + one.team.clue_time, b.arrives + other.team.clue_time)
+    first_departure = min(
+      a.arrives + hunt.time_at_stop(one.team, a.to),
+      b.arrives + hunt.time_at_stop(other.team, b.to),
+    )
     a.to == b.to and a.to != hunt.cake and later_arrival < first_departure + hunt.gap
   }))
 }

@@ -51,6 +51,31 @@ test "a stop can be used again once the gap has passed, and not a second sooner"
   expect make(yard(), [[swing], [swing]]) fails :shares_stop
 }
 
+test "a team holds a slow stop for its extra time too, and the gap comes after that" {
+  // Red would leave the swing at 130, and Blue gets there at 150. Either team may be listed first.
+  var hunt = yard(), stops: List<List<PlaceId>> = [[swing, shed], [pond, swing]]
+  if each(false, true) {
+    hunt.teams.reverse()
+    stops.reverse()
+  }
+
+  hunt.places[swing].extra_time = 10
+  expect make(hunt, stops).trails.map(each => each.finish()) == [240, 240]
+
+  hunt.places[swing].extra_time = 11
+  expect make(hunt, stops) fails :shares_stop
+}
+
+test "an extra time counts toward how far apart the teams finish" {
+  // Red finishes at 150, and Blue would at 170.
+  var hunt = yard()
+  hunt.places[shed].extra_time = 40
+  _ = make(hunt, [[swing], [shed]])
+
+  hunt.places[shed].extra_time = 41
+  expect make(hunt, [[swing], [shed]]) fails :uneven
+}
+
 test "finishes can be as far apart as the parents allow, and not a second more" {
   // Red finishes at 150, and Blue at 170.
   _ = make(yard_with("within: 1m", "within: 20s"), [[swing], [shed]])

@@ -1,6 +1,6 @@
 // Turns a team's list of stops into its clues and its timetable.
 import ./grounds { PlaceId }
-import ./hunt { Hunt, Riddle, Team }
+import ./hunt { Hunt, Riddle, Team, listed_extra }
 
 // The team finds `riddle` at `from`, and gets to its answer `arrives` seconds into the hunt.
 pub data Leg { from: PlaceId, to: PlaceId, riddle: Riddle, arrives: Int }
@@ -32,11 +32,12 @@ pub spec fn has_right_riddle(hunt: Hunt, team: Team, leg: Leg) -> Bool {
     and leg.riddle.level <= team.level
 }
 
-// Each leg takes the team's time for a clue, and then its time for the walk.
+// Each leg takes the team's time for a clue, any extra time at the stop that it begins from, and
+// then its time for the walk. The start isn't a stop.
 pub spec fn is_timed(hunt: Hunt, team: Team, legs: [Leg]) -> Bool {
   every i, leg in legs {
     leg.arrives
-      == (if i == 0 { 0 } else { legs[i - 1].arrives })
+      == (if i == 0 { 0 } else { legs[i - 1].arrives + listed_extra(hunt, leg.from) })
         + team.clue_time
         + hunt.walking_time(team, leg.from, leg.to)
   }
@@ -120,7 +121,7 @@ pub fn lay(
     }
   }
 
-  var legs = List<Leg>(), from = hunt.start, clock = 0
+  var legs = List<Leg>(), from = hunt.start, leaves: Int = team.clue_time
   places = stops + [hunt.cake]
   for at, to in places {
     invariant from == if at == 0 { hunt.start } else { places[at - 1] }
@@ -128,8 +129,9 @@ pub fn lay(
 
     riddles = hunt.places[to].riddles
     riddle = try (kept_riddle(riddles, team, kept, at) else pick_riddle(riddles, team, given))
-    clock += team.clue_time + hunt.walking_time(team, from, to)
-    legs.push(Leg { from, to, riddle, arrives: clock })
+    arrives = leaves + hunt.walking_time(team, from, to)
+    legs.push(Leg { from, to, riddle, arrives })
+    leaves = arrives + hunt.time_at_stop(team, to)
     from = to
   }
 
