@@ -22,9 +22,8 @@ fn warnings_section(warnings: [Text]) -> Html {
 fn trail_table(hunt: Hunt, trail: Trail) -> Html {
   var rows = List<Html>()
   for leg in trail.legs {
-    cake = if leg.to == hunt.cake { " (the cake)" } else { "" }
     time = stopwatch(leg.arrives)
-    rows.push("<tr><td class='time'>{time}</td><td>{hunt.name(leg.to)}{cake}</td></tr>\n")
+    rows.push("<tr><td class='time'>{time}</td><td>{hunt.name_on_trail(leg.to)}</td></tr>\n")
   }
 
   """

@@ -49,6 +49,16 @@ test "the trails have every stop, with its time" {
     """
 }
 
+test "a slow stop is marked in the trails, and the walk and the slips are as usual" {
+  var hunt = yard()
+  for place in [samples.door, shed, samples.cake] { hunt.places[place].extra_time = 45 }
+
+  (trails, rest) = page(hunt).cut_text("Setup walk")
+  expect trails.contains(">2:20</td><td>Shed (0:45 extra)</td>") and trails.count("extra") == 1
+  expect trails.contains(">4:35</td><td>Cake (the cake)</td>")
+  expect rest is not none and rest == page(yard()).cut_text("Setup walk").1
+}
+
 test "the setup walk has every envelope, and ends with the cake" {
   (instructions, steps) = section("Setup walk").cut('\n')
   expect instructions.starts_with("<p>You need 6 envelopes, and 0:50 for the walking.")

@@ -1,6 +1,7 @@
 // All that the parents have said about a hunt.
 import ./grounds { Grounds, PlaceId, Seconds }
 import ./spelling { wording }
+import ./times { stopwatch }
 
 // A higher level is harder to read. The scale is the parents' own.
 pub type Level = Size
@@ -66,6 +67,14 @@ pub fn Place.best_level(self, team: Team) -> Level? {
 }
 
 pub fn Hunt.name(self, place: PlaceId) -> Str { @places[place].name }
+
+// How a trail lists a place that the team is sent to.
+pub fn Hunt.name_on_trail(self, place: PlaceId) -> Text {
+  if place == @cake { return "{@name(place)} (the cake)" }
+
+  extra = @places[place].extra_time else return "{@name(place)}"
+  "{@name(place)} ({stopwatch(extra)} extra)"
+}
 
 // `name` has to be spelled just as the hunt spells it.
 pub fn Hunt.find_place(self, name: Str) -> PlaceId? {

@@ -767,3 +767,279 @@ test "the cake moves to an old stop, and a riddle that's now too hard is replace
       """)
   })
 }
+
+const sandbox_party = """
+  start: Door
+  cake: Kitchen
+  length: 10m
+
+  team: Foxes
+    reading level: 1
+
+  place: Door
+    walk to Sandbox: 20s
+    walk to Kitchen: 10s
+  place: Sandbox
+    hide: buried under the bucket
+    extra time: 3m
+    walk to Swing: 20s
+    riddle 1: Dig in my sand.
+  place: Swing
+    walk to Kitchen: 10s
+    riddle 1: Sit on me. / Go up, up, up!
+  place: Kitchen
+    riddle 1: We cook in here.
+
+  """
+
+fn run_plan(text: Str) -> CommandResult {
+  write_file("party.txt", text)
+  run_command("plan party.txt")
+}
+
+const trails_heading = """
+  Trails
+  ------
+  The times say when each team should arrive, in minutes and seconds.
+
+  """
+
+// The Foxes go by the sandbox and the swing. Whatever their times, the rest is the same.
+fn sandbox_printout(rows: [Str]) -> CommandResult {
+  titled("""
+    {trails_heading}
+    Foxes: 3 clues, reading level 1
+        {rows.join("\n    ")}
+
+    Setup walk
+    ----------
+    You need 3 envelopes, and 0:50 for the walking. Put each slip in its own
+    envelope, with the team's name on the outside. Tell the teams to open only
+    their own.
+
+    1. Door (the start). Keep these to hand out:
+       [ ] Foxes, clue 1 of 3 leads to Sandbox:
+             Dig in my sand.
+
+    2. Sandbox, buried under the bucket (walk 0:20). Hide:
+       [ ] Foxes, clue 2 of 3 leads to Swing:
+             Sit on me.
+             Go up, up, up!
+
+    3. Swing (walk 0:20). Hide:
+       [ ] Foxes, clue 3 of 3 leads to Kitchen:
+             We cook in here.
+
+    4. Kitchen (walk 0:10). Put the cake here.
+
+    Clue slips
+    ----------
+
+    {cut_line}
+      Foxes, clue 1 of 3
+
+          Dig in my sand.
+
+      (hand out at the start)
+    {cut_line}
+      Foxes, clue 2 of 3
+
+          Sit on me.
+          Go up, up, up!
+
+      (hidden at Sandbox)
+    {cut_line}
+      Foxes, clue 3 of 3
+
+          We cook in here.
+
+      (hidden at Swing)
+    {cut_line}
+
+    """)
+}
+
+test "a slow stop is marked, and puts off the later arrivals" with scenarios {
+  with_tool(() => {
+    expect run_plan(sandbox_party)
+      == sandbox_printout(["2:20  Sandbox (3:00 extra)", "7:40  Swing", "9:50  Kitchen (the cake)"])
+  })
+}
+
+test "extra times add up, and are the same for a slow team with its own clue time" with scenarios {
+  with_tool(() => {
+    party = sandbox_party
+      .replace("length: 10m", "length: 8m")
+      .replace("level: 1\n", "level: 1\n  pace: slow\n  clue time: 1m30s\n")
+      .replace("extra time: 3m", "extra time: 1m30s")
+      .replace("place: Swing\n", "place: Swing\n  extra time: 45s\n")
+    expect run_plan(party) == sandbox_printout([
+      "2:00  Sandbox (1:30 extra)",
+      "5:30  Swing (0:45 extra)",
+      "8:00  Kitchen (the cake)",
+    ])
+  })
+}
+
+fn short_sandbox_party() -> Text {
+  sandbox_party.replace("length: 10m", "length: 7m").replace("extra time: 3m", "extra time: 2m15s")
+}
+
+test "a trail with a slow stop may get fewer clues" with scenarios {
+  with_tool(() => {
+    expect run_plan(short_sandbox_party()) == titled("""
+      {trails_heading}
+      Foxes: 2 clues, reading level 1
+          2:20  Sandbox (2:15 extra)
+          7:05  Kitchen (the cake)
+
+      Setup walk
+      ----------
+      You need 2 envelopes, and 0:50 for the walking. Put each slip in its own
+      envelope, with the team's name on the outside. Tell the teams to open only
+      their own.
+
+      1. Door (the start). Keep these to hand out:
+         [ ] Foxes, clue 1 of 2 leads to Sandbox:
+               Dig in my sand.
+
+      2. Sandbox, buried under the bucket (walk 0:20). Hide:
+         [ ] Foxes, clue 2 of 2 leads to Kitchen:
+               We cook in here.
+
+      3. Kitchen (walk 0:30). Put the cake here.
+
+      Clue slips
+      ----------
+
+      {cut_line}
+        Foxes, clue 1 of 2
+
+            Dig in my sand.
+
+        (hand out at the start)
+      {cut_line}
+        Foxes, clue 2 of 2
+
+            We cook in here.
+
+        (hidden at Sandbox)
+      {cut_line}
+
+      """)
+  })
+}
+
+test "an extra time does nothing at the start, at the cake or on the way" with scenarios {
+  with_tool(() => {
+    party = """
+      start: Door
+      cake: Kitchen
+      length: 5m
+
+      team: Foxes
+        reading level: 1
+
+      place: Door
+        extra time: 1m
+        walk to Sandbox: 10s
+        walk to Kitchen: 10s
+      place: Sandbox
+        extra time: 3m
+        walk to Swing: 10s
+      place: Swing
+        riddle 1: Sit on me. / Go up, up, up!
+      place: Kitchen
+        extra time: 2m
+        riddle 1: We cook in here.
+
+      """
+    expect run_plan(party) == titled("""
+      {trails_heading}
+      Foxes: 2 clues, reading level 1
+          2:20  Swing
+          4:50  Kitchen (the cake)
+
+      Setup walk
+      ----------
+      You need 2 envelopes, and 0:50 for the walking. Put each slip in its own
+      envelope, with the team's name on the outside. Tell the teams to open only
+      their own.
+
+      1. Door (the start). Keep these to hand out:
+         [ ] Foxes, clue 1 of 2 leads to Swing:
+               Sit on me.
+               Go up, up, up!
+
+      2. Swing (walk 0:20). Hide:
+         [ ] Foxes, clue 2 of 2 leads to Kitchen:
+               We cook in here.
+
+      3. Kitchen (walk 0:30). Put the cake here.
+
+      Clue slips
+      ----------
+
+      {cut_line}
+        Foxes, clue 1 of 2
+
+            Sit on me.
+            Go up, up, up!
+
+        (hand out at the start)
+      {cut_line}
+        Foxes, clue 2 of 2
+
+            We cook in here.
+
+        (hidden at Swing)
+      {cut_line}
+
+      """)
+  })
+}
+
+test "a repair allows for a new extra time, and leaves the envelopes" with scenarios {
+  with_tool(() => {
+    write_file("party.txt", short_sandbox_party())
+    write_file(
+      "hidden.txt",
+      """
+        cake: Kitchen
+        team: Foxes
+          to Sandbox: Dig in my sand.
+          to Swing: Sit on me. / Go up, up, up!
+          to Kitchen: We cook in here.
+
+        """,
+    )
+    expect run_command("repair party.txt hidden.txt") == titled("""
+      Good to know
+      ------------
+      - You asked for 7:00, but a team finishes at 9:05.
+
+      {trails_heading}
+      Foxes: 3 clues, reading level 1
+          2:20  Sandbox (2:15 extra)
+          6:55  Swing
+          9:05  Kitchen (the cake)
+
+      Repair walk
+      -----------
+      Envelopes to leave: 3. To take out: 0. To add: 0.
+
+      """)
+  })
+}
+
+test "an extra time that's repeated, under a team or bad is refused by its line" with scenarios {
+  with_tool(() => {
+    (text, mistake, line) = each(
+      ("extra time: 3m", "extra time: 3m\n  extra time: 1m", 14),
+      ("reading level: 1", "reading level: 1\n  extra time: 1m", 7),
+      ("extra time: 3m", "extra time: 0s", 13),
+    )
+    result = run_plan(sandbox_party.replace(text, mistake))
+    expect result.exit_code == 2 and result.stdout == "" and result.stderr.contains("line {line}:")
+  })
+}

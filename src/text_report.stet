@@ -37,8 +37,7 @@ fn trails_section(made: Plan) -> Text {
   for trail in made.trails {
     text += "\n{trail.team.name}: {trail.legs.size} clues, reading level {trail.team.level}\n"
     for leg in trail.legs {
-      cake = if leg.to == made.hunt.cake { " (the cake)" } else { "" }
-      text += "{stopwatch(leg.arrives).pad_start(8)}  {made.hunt.name(leg.to)}{cake}\n"
+      text += "{stopwatch(leg.arrives).pad_start(8)}  {made.hunt.name_on_trail(leg.to)}\n"
     }
   }
 
