@@ -34,6 +34,10 @@ const changes_per_rehearsal = 100  // so a search with fewer changes per team ha
 const rehearsed_temperature = 1000.0
 const rehearsed_strictness = 3
 
+// The tries so far keep much the same slow stops that they begin with. The only good trails may
+// have others, so a hunt with slow stops then gets some hotter tries.
+const slow_stop_tries = 3
+
 // If none keeps the rules, each later try aims for a shorter hunt, which leaves more room, and the
 // last takes any length at all.
 const shorter_percents = [80, 60, 40, 20]
@@ -162,15 +166,28 @@ fn Search.changed_stops(self, route: Route, edit rng: Rng) -> List<PlaceId> {
   stops
 }
 
+// Whether the route's last stop is a slow one that takes it well past the aim. A search mustn't
+// begin with those. If every team had one, none could drop it without finishing far ahead.
+fn Search.overshoots(self, route: Route) -> Bool {
+  aim = @aim else return false
+  last = route.stops.last() else return false
+  @hunt.places[last].extra_time is not none and route.finish > aim + aim / 10
+}
+
 // Random stops, just enough of them to reach the aim.
 fn Search.first_route(self, team: TeamId, edit rng: Rng) -> Route {
   var stops = @choices[team]
   rng.shuffle(edit stops)
   aim = @aim else return Route(@hunt, team, [stops[0]])
-  var count = 1
-  while count < stops.size and Route(@hunt, team, copy stops[..count]).finish < aim { count += 1 }
+  var route = Route(@hunt, team, [])
+  for stop in stops {
+    longer = Route(@hunt, team, route.stops + [stop])
+    if @overshoots(longer) { continue }
+    if longer.finish >= aim { return longer }
+    route = longer
+  }
 
-  Route(@hunt, team, copy stops[..count])
+  if route.stops.is_empty() { Route(@hunt, team, [stops[0]]) } else { route }
 }
 
 // Adds a random stop that the team can get to without passing the cake, and where it meets nobody.
@@ -183,6 +200,7 @@ fn Search.extended(self, route: Route, routes: [Route], edit rng: Rng) -> Route?
   while not places.is_empty() {
     place = places.swap_remove(rng.below(places.size))
     longer = Route(@hunt, route.team, route.stops + [place])
+    if @overshoots(longer) { continue }
     if not routes.any(other => other.team != route.team and longer.meets(other, place, @hunt.gap)) {
       return longer
     }
@@ -228,9 +246,17 @@ fn Draft.is_good_enough(self, hunt: Hunt) -> Bool {
   finishes.all(finish => finish > hunt.length or hunt.is_about_the_length(finish))
 }
 
-fn Search.anneal(self, changes: Int, edit rng: Rng) -> Draft {
+// Hot enough for one team to add or drop the slowest stop, though that leaves it far from the
+// others for a while. It's none if no team can have a slow stop.
+fn Search.slow_stop_temperature(self) -> F64? {
+  extras = @choices.flat_map(stops => stops.filter_map(stop => @hunt.places[stop].extra_time))
+  longest = try extras.max()
+  first_temperature * F64(@leg_time + longest) / F64(@leg_time)
+}
+
+fn Search.anneal(self, changes: Int, edit rng: Rng, hottest: F64 = first_temperature) -> Draft {
   routes = List.filled_by(@hunt.teams.size, team => @first_route(team, edit rng))
-  @anneal_from(routes, first_temperature, changes, edit rng)
+  @anneal_from(routes, hottest, changes, edit rng)
 }
 
 fn Search.anneal_from(
@@ -297,6 +323,13 @@ pub fn find_stops(
       draft = strict.anneal_from(routes, rehearsed_temperature, changes, edit rng)
       if draft.score.is_better_than(best.score) { best = draft }
     }
+  }
+
+  for _ in 0..slow_stop_tries {
+    if best.is_good_enough(hunt) { break }
+    hottest = full_length.slow_stop_temperature() else break
+    draft = full_length.anneal(changes, edit rng, hottest)
+    if draft.score.is_better_than(best.score) { best = draft }
   }
 
   for percent in shorter_percents {

@@ -38,6 +38,12 @@ test "places with riddles at a team's own level are preferred" {
   expect find_stops(hunt, each(1..6), changes_per_team: 1000) == [[samples.swing]]
 }
 
+fn has_a_plan(small: Hunt) -> Bool {
+  reds = all_orders(small.possible_stops(small.teams[0]))
+  blues = all_orders(small.possible_stops(small.teams[1]))
+  reds.any(red => blues.any(blue => is_plan(small, [red, blue])))
+}
+
 type Time = Int where 1 <= it <= 150
 
 test "in a small yard, a plan is found whenever there is one" (
@@ -54,11 +60,8 @@ test "in a small yard, a plan is found whenever there is one" (
   small.teams[1].clue_time = times[4]
   small.teams[1].pace = pace
 
-  reds = all_orders(small.possible_stops(small.teams[0]))
-  blues = all_orders(small.possible_stops(small.teams[1]))
-  is_possible = reds.any(red => blues.any(blue => is_plan(small, [red, blue])))
   found = find_stops(small, seed, changes_per_team: 10_000)
-  expect is_plan(small, found) == is_possible
+  expect is_plan(small, found) == has_a_plan(small)
   expect found.all(stops => not stops.is_empty())
 }
 
@@ -337,4 +340,61 @@ test "however little it searches, a repair finds trails whenever plan does, or e
   stops = repair_stops(hunt, old_trails, seed, changes_per_team: 10)
   expect is_plan(hunt, stops) or stops == find_stops(hunt, seed, changes_per_team: 10)
   expect repair_stops(hunt, old_trails, seed, changes_per_team: 10) == stops
+}
+
+type Extra = Int where 1 <= it <= 900
+
+test "with slow stops in a small yard, a plan is found whenever there is one" (
+  times: [Time; 5],
+  extras: [Extra?; 4],
+  seed: u8,
+) {
+  set_time_limit(120s)
+  var small = yard()
+  small.length = 6 * times[0]
+  small.gap = times[1]
+  small.finish_within = times[2]
+  small.teams[0].clue_time = times[3]
+  small.teams[1].clue_time = times[4]
+  for place, extra in extras { small.places[place].extra_time = extra }
+
+  expect is_plan(small, find_stops(small, seed, changes_per_team: 10_000)) == has_a_plan(small)
+}
+
+test "a plan is found even if each team needs a stop that's far too slow for the length" {
+  var small = yard()
+  small.length = 6
+  small.gap = 1
+  small.finish_within = 1
+  for edit team in small.teams { team.clue_time = 1 }
+  small.places[samples.swing].extra_time = 395
+  small.places[samples.shed].extra_time = 377
+  expect is_plan(small, find_stops(small, each(0..5), changes_per_team: 10_000))
+}
+
+test "a very slow stop for every team doesn't make a hunt run over, if there are enough others" {
+  var file = house_file(rooms: 16, garden_spots: 0)
+  extra = each("20m", "35m", "1h", "24h")
+  for id in 0..8 {
+    file += "place: Pit {id}\nwalk to Hall: 10s\nriddle 1: Pit {id}\nextra time: {extra}\n"
+  }
+
+  hunt = hunt_file.read(file)
+  stops = find_stops(hunt, each(1..4), changes_per_team: 5000)
+  expect finishes(hunt, stops).all(finish => 27 * 60 <= finish <= 33 * 60)
+}
+
+test "an extra time where no team can stop makes no difference to the trails" (
+  extra: Seconds,
+  seed: u8,
+) {
+  // It's too long for the garden, so that the later tries are made too.
+  var hunt = garden()
+  hunt.length = 7200
+  usual = find_stops(hunt, seed, changes_per_team: 20)
+  for name in ["Back door", "Hall", "Garage"] {
+    hunt.places[hunt.find_place(name) else panic("the garden has it")].extra_time = extra
+  }
+
+  expect find_stops(hunt, seed, changes_per_team: 20) == usual
 }
