@@ -2,7 +2,7 @@
 // and grows less and less willing to keep a change for the worse.
 import random { Rng }
 import ./flaws { Flaw, Route, TeamId }
-import ./grounds { PlaceId }
+import ./grounds { PlaceId, Seconds }
 import ./hunt { Hunt }
 import ./old_trail { OldTrail }
 
@@ -246,11 +246,15 @@ fn Draft.is_good_enough(self, hunt: Hunt) -> Bool {
   finishes.all(finish => finish > hunt.length or hunt.is_about_the_length(finish))
 }
 
+// The extra times of the teams' possible stops.
+fn Search.extra_times(self) -> List<Seconds> {
+  @choices.flat_map(stops => stops.filter_map(stop => @hunt.places[stop].extra_time))
+}
+
 // Hot enough for one team to add or drop the slowest stop, though that leaves it far from the
 // others for a while. It's none if no team can have a slow stop.
 fn Search.slow_stop_temperature(self) -> F64? {
-  extras = @choices.flat_map(stops => stops.filter_map(stop => @hunt.places[stop].extra_time))
-  longest = try extras.max()
+  longest = try @extra_times().max()
   first_temperature * F64(@leg_time + longest) / F64(@leg_time)
 }
 

@@ -263,19 +263,7 @@ fn saved_trail(team: Str, pick: u8) -> Text {
   text
 }
 
-test "in a small yard, a repair leaves as many envelopes as any plan could" (
-  times: [Time; 5],
-  picks: [u8; 2],
-  is_blue_new: Bool,
-  seed: u8,
-) {
-  set_time_limit(120s)
-  var small = yard()
-  small.length = 5 * times[0]
-  small.gap = times[1]
-  small.finish_within = times[2]
-  small.teams[0].clue_time = times[3]
-  small.teams[1].clue_time = times[4]
+fn expect_best_repair(small: Hunt, picks: [u8; 2], is_blue_new: Bool, seed: u8) {
   saved =
     saved_trail("Red", picks[0]) + saved_trail(if is_blue_new { "Gold" } else { "Blue" }, picks[1])
   old_trails = old_trails_in(small, "cake: Cake\n{saved}")
@@ -294,6 +282,22 @@ test "in a small yard, a repair leaves as many envelopes as any plan could" (
   } else {
     expect found == find_stops(small, seed, changes_per_team: 5000)
   }
+}
+
+test "in a small yard, a repair leaves as many envelopes as any plan could" (
+  times: [Time; 5],
+  picks: [u8; 2],
+  is_blue_new: Bool,
+  seed: u8,
+) {
+  set_time_limit(120s)
+  var small = yard()
+  small.length = 5 * times[0]
+  small.gap = times[1]
+  small.finish_within = times[2]
+  small.teams[0].clue_time = times[3]
+  small.teams[1].clue_time = times[4]
+  expect_best_repair(small, picks, is_blue_new, seed)
 }
 
 // The hunt as it was planned, and then saved.
@@ -344,12 +348,7 @@ test "however little it searches, a repair finds trails whenever plan does, or e
 
 type Extra = Int where 1 <= it <= 900
 
-test "with slow stops in a small yard, a plan is found whenever there is one" (
-  times: [Time; 5],
-  extras: [Extra?; 4],
-  seed: u8,
-) {
-  set_time_limit(120s)
+fn slow_yard(times: [Time; 5], extras: [Extra?; 4]) -> Hunt {
   var small = yard()
   small.length = 6 * times[0]
   small.gap = times[1]
@@ -358,7 +357,28 @@ test "with slow stops in a small yard, a plan is found whenever there is one" (
   small.teams[1].clue_time = times[4]
   for place, extra in extras { small.places[place].extra_time = extra }
 
+  small
+}
+
+test "with slow stops in a small yard, a plan is found whenever there is one" (
+  times: [Time; 5],
+  extras: [Extra?; 4],
+  seed: u8,
+) {
+  set_time_limit(120s)
+  small = slow_yard(times, extras)
   expect is_plan(small, find_stops(small, seed, changes_per_team: 10_000)) == has_a_plan(small)
+}
+
+test "with slow stops in a small yard, a repair leaves as many envelopes as any plan could" (
+  times: [Time; 5],
+  extras: [Extra?; 4],
+  picks: [u8; 2],
+  is_blue_new: Bool,
+  seed: u8,
+) {
+  set_time_limit(120s)
+  expect_best_repair(slow_yard(times, extras), picks, is_blue_new, seed)
 }
 
 test "a plan is found even if each team needs a stop that's far too slow for the length" {

@@ -83,11 +83,27 @@ fn Search.draft(self, take stops: List<List<PlaceId>>) -> Draft {
   Draft { stops, score }
 }
 
+// Takes away the stops with this much extra time or more, unless a team has no others.
+fn Search.lock_slow_stops(edit self, limit: Seconds) {
+  for edit stops in @choices {
+    quicker = stops.filter(stop => (@hunt.places[stop].extra_time else 0) < limit)
+    if not quicker.is_empty() { stops = quicker }
+  }
+}
+
 // Anneals the old trails. A team only leaves envelopes if its count of clues stays the same, so
 // this aims for the finish of one such team, whatever the hunt's length is now.
 fn Search.quick_try(self, changes: Int, edit rng: Rng) -> Draft {
-  keepers = @old_routes(edit rng).filter(route => @score(route, []).kept > 0)
   var search = copy self
+
+  // Bringing back a team's old clues brings back its slow stops too. It may be better for every
+  // team to give those up, so half of the tries do without some of them.
+  extras = @extra_times()
+  if not extras.is_empty() and rng.below(2) == 0 {
+    search.lock_slow_stops(extras[rng.below(extras.size)])
+  }
+
+  keepers = search.old_routes(edit rng).filter(route => @score(route, []).kept > 0)
   if rng.choice(keepers) is some(route) { search.aim = route.finish }
   search.envelope_reward = envelope_rewards[rng.below(envelope_rewards.size)]
   search.strictness = 1 + rng.below(2)

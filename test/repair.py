@@ -142,7 +142,9 @@ def seconds_used():
     return usage.ru_utime + usage.ru_stime
 
 
-def lock_each_place_of_the_example():
+def edit_each_place_of_the_example(edit):
+    """`edit` is given the lines below one place, and returns the new ones."""
+
     def hunt(*arguments):
         return subprocess.check_output([os.environ["PROGRAM"], *arguments], text=True)
 
@@ -155,13 +157,14 @@ def lock_each_place_of_the_example():
         if name == "Garage":
             continue
         with open("party.txt", "w") as file:
-            file.write(example.replace(lines, re.sub(r"  riddle .+\n", "", lines)))
+            file.write(example.replace(lines, edit(lines)))
         began = seconds_used()
         printout = hunt("repair", "party.txt", "usual")
-        assert seconds_used() - began < 2, f"locking {name} is slow"
-        assert int(re.search(r"to leave: (\d+)", printout)[1]) >= 30, f"locking {name} undoes too much"
+        assert seconds_used() - began < 2, f"editing {name} is slow"
+        assert int(re.search(r"to leave: (\d+)", printout)[1]) >= 30, f"editing {name} undoes too much"
 
 
-lock_each_place_of_the_example()
-for seed, places in enumerate([20, 16, 12, 9]):
-    keep_repairing(Garden(seed, places, teams=4), random.Random(seed).sample(EDITS, len(EDITS)))
+if __name__ == "__main__":
+    edit_each_place_of_the_example(lambda lines: re.sub(r"  riddle .+\n", "", lines))
+    for seed, places in enumerate([20, 16, 12, 9]):
+        keep_repairing(Garden(seed, places, teams=4), random.Random(seed).sample(EDITS, len(EDITS)))
