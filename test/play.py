@@ -46,6 +46,7 @@ class Garden:
             for level in (1, 2, 3)
             if p == CAKE or rng.random() < 0.85
         }
+        self.extras = {}  # in seconds, by place
         # Parents list their places in any order, so the start needn't be the first.
         self.order = rng.sample(self.places, places)
 
@@ -60,6 +61,7 @@ class Garden:
             lines += [f"walk to {names[b]}: {time}s" for (a, b), time in self.walks.items() if a == p]
             lines += [f"sees: {names[b]}" for a, b in sorted(self.sees) if a == p]
             lines += [f"hide: spot {p}"] if p % 2 else []
+            lines += [f"extra time: {self.extras[p]}s"] if p in self.extras else []
             for riddle, (answer, level) in self.riddles.items():
                 lines += [f"riddle {level}: {' / '.join(riddle)}"] if answer == p else []
         return "\n".join(lines)
@@ -150,11 +152,15 @@ def follow_clues(garden, printout, hidden, left=()):
             assert riddle_level == max(readable) or envelope in left, "a riddle is easier than it need be"
             assert there not in seen, "a second visit"
             clock += clue_time + math.ceil(time[here][there] * PACES[pace])
+            arrives, name = clock, names[there]
             if there != cake:
                 assert not garden.sees & {(there, cake), (cake, there)}, "a stop in sight of the cake"
                 assert time[here][there] < time[here][cake] + time[cake][there], "past the cake"
-                stays.append((there, clock, clock + clue_time))
-            timetable.append((stopwatch(clock), names[there] + " (the cake)" * (there == cake)))
+                if there in garden.extras:
+                    clock += garden.extras[there]
+                    name += f" ({stopwatch(garden.extras[there])} extra)"
+                stays.append((there, arrives, clock + clue_time))
+            timetable.append((stopwatch(arrives), name + " (the cake)" * (there == cake)))
             seen.add(there)
             here = there
         assert len(timetable) > 1, "a trail goes straight to the cake"
