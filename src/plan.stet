@@ -65,6 +65,31 @@ pub proof fn teams_never_meet(plan: Plan, one: Size, other: Size, place: PlaceId
     and is_at(plan.hunt, plan.trails[other], place, second))
 }
 
+// A team doesn't come to a stop while another has yet to set out from it. This goes by the printed
+// arrivals and the walks, and not by how long a stop is meant to take.
+pub proof fn stop_is_free_on_arrival(plan: Plan, one: Size, other: Size, at: Size, visit: Leg) {
+  require one < plan.trails.size, other < plan.trails.size, one != other
+  require at + 1 < plan.trails[one].legs.size, plan.trails[other].legs.has(visit)
+
+  spec holder = plan.trails[one]
+  spec next = holder.legs[at + 1]
+  claim if visit.to == next.from and visit.arrives >= holder.legs[at].arrives {
+    visit.arrives > next.arrives - plan.hunt.walking_time(holder.team, next.from, next.to)
+  }
+}
+
+// An arrival is the time for the clues and walks so far, and the extra time of each earlier stop,
+// once. Its own stop adds nothing, and nor does any other place.
+pub proof fn extra_times_count_once(plan: Plan, trail: Trail, at: Size) {
+  require plan.trails.has(trail), at < trail.legs.size
+  claim trail.legs[at].arrives
+    == (at + 1) * trail.team.clue_time
+      + trail.legs[..=at].sum(leg => plan.hunt.walking_time(trail.team, leg.from, leg.to))
+      + trail.legs[..at].sum(leg => listed_extra(plan.hunt, leg.to))
+
+  if at > 0 { extra_times_count_once(plan, trail, at - 1) }
+}
+
 // No team gets to the cake more than `finish_within` after another. This doesn't
 // use `Trail.finish`, as the check and the claim above both do.
 pub proof fn no_team_is_left_behind(plan: Plan, one: Trail, other: Trail) {
