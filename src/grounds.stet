@@ -112,6 +112,7 @@ fn quickest_times(place_count: Size, start: PlaceId, walks: [Walk]) -> List<List
 
   var quickest = List<List<Int>>()
   for from in 0..place_count {
+    // Each earlier place has its row of quickest times.
     invariant quickest.size == from
     invariant every earlier, row in quickest { are_settled(walks, earlier, row) }
 
