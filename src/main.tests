@@ -1043,3 +1043,113 @@ test "an extra time that's repeated, under a team or bad is refused by its line"
     expect result.exit_code == 2 and result.stdout == "" and result.stderr.contains("line {line}:")
   })
 }
+
+// A hunt by way of the sandbox and the swing, with these riddles for those and for the kitchen.
+fn riddle_party(sandbox: Str, swing: Str, kitchen: Str = "We cook in here.") -> Text {
+  """
+    start: Door
+    cake: Kitchen
+    length: 7m
+
+    team: Foxes
+      reading level: 1
+
+    place: Door
+      walk to Sandbox: 20s
+      walk to Kitchen: 10s
+    place: Sandbox
+      walk to Swing: 20s
+      riddle 1: {sandbox}
+    place: Swing
+      walk to Kitchen: 10s
+      riddle 1: {swing}
+    place: Kitchen
+      riddle 1: {kitchen}
+
+    """
+}
+
+const riddle_party_trails = """
+  {trails_heading}
+  Foxes: 3 clues, reading level 1
+      2:20  Sandbox
+      4:40  Swing
+      6:50  Kitchen (the cake)
+
+  """
+
+// Each riddle is given as the lines that should be printed.
+fn riddle_printout(sandbox: [Str], swing: [Str], kitchen: [Str]) -> CommandResult {
+  (in_walk, on_slip) = ("\n         ", "\n      ")
+  titled("""
+    {riddle_party_trails}
+    Setup walk
+    ----------
+    You need 3 envelopes, and 0:50 for the walking. Put each slip in its own
+    envelope, with the team's name on the outside. Tell the teams to open only
+    their own.
+
+    1. Door (the start). Keep these to hand out:
+       [ ] Foxes, clue 1 of 3 leads to Sandbox:
+             {sandbox.join(in_walk)}
+
+    2. Sandbox (walk 0:20). Hide:
+       [ ] Foxes, clue 2 of 3 leads to Swing:
+             {swing.join(in_walk)}
+
+    3. Swing (walk 0:20). Hide:
+       [ ] Foxes, clue 3 of 3 leads to Kitchen:
+             {kitchen.join(in_walk)}
+
+    4. Kitchen (walk 0:10). Put the cake here.
+
+    Clue slips
+    ----------
+
+    {cut_line}
+      Foxes, clue 1 of 3
+
+          {sandbox.join(on_slip)}
+
+      (hand out at the start)
+    {cut_line}
+      Foxes, clue 2 of 3
+
+          {swing.join(on_slip)}
+
+      (hidden at Sandbox)
+    {cut_line}
+      Foxes, clue 3 of 3
+
+          {kitchen.join(on_slip)}
+
+      (hidden at Swing)
+    {cut_line}
+
+    """)
+}
+
+test "a sum keeps its slash, and its envelope stays in a repair" with scenarios {
+  with_tool(() => {
+    write_file(
+      "party.txt",
+      riddle_party(
+        "What is 6 / 2? / Dig for that many shells.",
+        "Count to 3 / and sit on me.",
+        "We cook in here at 5. / 4 cakes wait.",
+      ),
+    )
+    expect run_command("plan party.txt --save hidden.txt") == riddle_printout(
+      ["What is 6 / 2?", "Dig for that many shells."],
+      ["Count to 3", "and sit on me."],
+      ["We cook in here at 5.", "4 cakes wait."],
+    )
+    expect run_command("repair party.txt hidden.txt") == titled("""
+      {riddle_party_trails}
+      Repair walk
+      -----------
+      Envelopes to leave: 3. To take out: 0. To add: 0.
+
+      """)
+  })
+}
