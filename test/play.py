@@ -17,7 +17,7 @@ from printout import Slip, read_page, read_text
 START, CAKE = 0, 1
 PACES = {"slow": 1.5, "normal": 1, "fast": 0.75}
 GAP, FINISH_WITHIN = 30, 120
-VERSE = ["I'm <here>", "& there,", "and up", "and down", 'and "everywhere".']
+VERSE = ["I'm <here>", "& there,", "and 6 / 2 up", "and down", 'and "everywhere".']
 
 
 class Garden:

@@ -13,6 +13,7 @@ Envelope = namedtuple("Envelope", "label answer riddle")  # A riddle is a tuple 
 Slip = namedtuple("Slip", "label riddle footer")
 
 TIMES_NOTE = "The times say when each team should arrive, in minutes and seconds."
+LINE_BREAK = r"(?<!\d) / | / (?!\d)"  # The page's walk has each riddle on one line, as it was typed.
 
 
 def whole(pattern, text):
@@ -77,7 +78,7 @@ def read_page(page, is_repair=False):
         take_out, items = whole(r"((?:<li>Take out [^<>]+</li>)*)(.*)", items)
         item = rf"<li>{add}{words}{leads_to}{words}: <i>{words}</i></li>"
         return Station(plain(directions), [
-            Envelope(plain(label), plain(answer), tuple(plain(riddle).split(" / ")))
+            Envelope(plain(label), plain(answer), tuple(re.split(LINE_BREAK, plain(riddle))))
             for label, answer, riddle in each(item, items)
         ], [plain(label) for label in each(rf"<li>Take out {words}</li>", take_out)])
 
