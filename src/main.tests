@@ -1153,3 +1153,33 @@ test "a sum keeps its slash, and its envelope stays in a repair" with scenarios 
       """)
   })
 }
+
+test "a riddle that's only punctuated differently is refused as a copy" with scenarios {
+  with_tool(() => {
+    for (sandbox, swing) in [
+      ("I am made of wood. / What am I?", "I am made of wood... / ...what am I?"),
+      ("I am made of wood. / What am I?", "I am made of wood. / - What am I?"),
+      ("I am made of wood. / What am I?", "I am made of wood . . . what am I?"),
+      ("I am made of wood. / What am I?", "I am made of wood. / (What am I?)"),
+      ("मैं लकड़ी का हूँ। / मैं कौन हूँ?", "मैं लकड़ी का हूँ / मैं कौन हूँ?"),
+      ("أنا من خشب، من أنا؟", "أنا من خشب من أنا"),
+      ("問題：「私は何」", "問題 私は何"),
+      ("I'm by the see-saw. / What am I?", "I´m by the see\u{2011}saw. / (What am I?)"),
+      ("I'm by the see-saw.", "I'm by the see\u{2010}saw."),
+    ] {
+      expect run_plan(riddle_party(sandbox, swing)) == CommandResult {
+        exit_code: 2,
+        stderr: "hunt: party.txt, line 16: Sandbox has this riddle too, so it would lead two ways\n",
+      }
+    }
+  })
+}
+
+test "the brackets of a sum tell two riddles apart, and Morse is a riddle" with scenarios {
+  with_tool(() => {
+    (sandbox, swing, kitchen) =
+      ("Go to box (2 + 3) x 4.", "Go to box 2 + (3 x 4).", "-.-. .- -.- .")
+    expect run_plan(riddle_party(sandbox, swing, kitchen))
+      == riddle_printout([sandbox], [swing], [kitchen])
+  })
+}
