@@ -354,3 +354,111 @@ test "a stray clue time is named as one, even below a team that has its own" {
   expect refusal(small + "\nteam: Blue\n  reading level: 1\n  clue time: 1m\nclue time: 3m")
     .starts_with("15: this clue time isn't indented")
 }
+
+fn chars_with(property: Str) -> List<Char> {
+  ranges = unicode.property_ranges(property) else panic("Unicode has this property")
+  var found = List<Char>()
+  for at in 0..ranges.size by 2 {
+    for code in ranges[at]..=ranges[at + 1] {
+      if Char.of(u32(code)) is some(c) { found.push(c) }
+    }
+  }
+
+  found
+}
+
+test "no mark that ends, breaks or quotes a sentence makes a new riddle, in any script" {
+  properties = ["Terminal_Punctuation", "Sentence_Terminal", "Quotation_Mark", "Dash_Punctuation"]
+  for mark in properties.flat_map(name => chars_with(name))
+      + "¡¿…⋯‥·・՝՞׳་´`ʼ′\u{275d}\u{275e}−".char_list() {
+    expect with_two_riddles("Im by it", "{mark}I{mark}m {mark} by it{mark}") == two_ways
+  }
+}
+
+test "all hyphens and dashes are alike where they do count" {
+  for dash in chars_with("Dash_Punctuation") + ['−'] {
+    expect with_two_riddles("2 - 3", "2{dash}3") == two_ways
+    expect with_two_riddles("Read .- -...", "Read .{dash} {dash}…") == two_ways
+  }
+}
+
+const word_edges = ["", "", ".", "...", "…", "-", "\u{2011}", "—"]
+
+const brackets = [
+  ("", ""),
+  ("(", ")"),
+  ("[", "]"),
+  ("（", "）"),
+  ("《", "》"),
+  ("((", "))"),
+  ("「", "」"),
+]
+
+const pauses = [
+  " ", " / ", " - ", " / - ", " ... ", " . . . ", "! ", "। ", "، ", "؟ / ", "： ", " ´",
+]
+
+// A word with dots or dashes against it, then perhaps brackets, and then a pause. It has no Morse.
+data Dressing { before: u8, after: u8, brackets: u8, pause: u8 }
+
+fn dressed(words: [Str], dressings: [Dressing]) -> Text {
+  var text = ""
+  for at, dressing in dressings {
+    (opening, closing) = brackets[dressing.brackets % brackets.size]
+    before = word_edges[dressing.before % word_edges.size]
+    after = word_edges[dressing.after % word_edges.size]
+    text += "{opening}{before}{words[at]}{after}{closing}{pauses[dressing.pause % pauses.size]}"
+  }
+
+  text
+}
+
+test "however many marks are around its words, it's the words that make a riddle" (
+  one: [Dressing; 4],
+  other: [Dressing; 4],
+) {
+  words = ["wood", "हूँ", "水", "what"]
+  expect with_two_riddles(dressed(words, one), dressed(words, other)) == two_ways
+  expect with_two_riddles(dressed(words, one), dressed(words.reversed().map(word => word), other))
+    == "accepted"
+}
+
+const pieces = ["a", "b", ".", "...", "-", ".-"]
+const separators = [" ", " / ", ",", "!", "”", " “", "：", "।"]
+
+// A mark that's put between a letter and some dots can make Morse of them.
+test "whatever its dots and dashes, other marks and spaces don't make a new riddle" (
+  picks: [(u8, u8?, u8); 6],
+) {
+  var one = "a", other = "a", follows_letter = true
+  for (pick, first, second) in picks {
+    piece = pieces[pick % pieces.size]
+    is_letter = piece[0].is_letter()
+
+    // With nothing between them, two groups would be one.
+    if first is not none or not (follows_letter or is_letter) {
+      one += separators[(first else 0) % separators.size]
+    }
+
+    one += piece
+    other += "{separators[second % separators.size]}{piece}"
+    follows_letter = is_letter
+  }
+
+  expect with_two_riddles(one, other) == two_ways
+}
+
+test "Morse, marks between digits, signs and brackets with no letter in them all count" {
+  endings = [
+    "", "6 / 2", "6 2", "62", "6 - 2", "6.2", "6,2", "6:2", "٦ / ٢", "٦ ٢", "٦٢", "(2 + 3) x 4",
+    "2 + 3 x 4", "[2 + 3] x 4", "()", ":)", ":(", "(a", "a)", "a", "_", "*", "%", "٪", "#", "&",
+    "@", "❓", ".- -...", ".-- ...", "- -", ". -", ".. .", "·− −·−", "1 .- -... 2", "1 .-- ... 2",
+  ]
+  lead = each("Read: ", "Read:")
+  for one in endings {
+    for other in endings {
+      expect with_two_riddles("{lead}{one}", "{lead}{other}")
+        == if one == other { two_ways } else { "accepted" }
+    }
+  }
+}
