@@ -1,7 +1,10 @@
 # Notes
 
 ## Open questions about the spec
-None.
+- Should dots that touch a digit or a picture be Morse? The ticket only excepts those that touch a
+  letter. So `I am 5. / - What am I?` has Morse, and isn't a copy of `I am 5. / What am I?`.
+- Should a comma between numbers count? The ticket says that marks between digits do, so `1, 2, 3` isn't
+  a copy of `1 2 3`, though a child hears the same words.
 
 ## Rules that must always hold
 1. Every clue sends its team to that team's next stop and nowhere else, and the last one sends it to
@@ -24,6 +27,7 @@ None.
 15. Each printed arrival allows for the extra time of every stop before it on that trail, exactly once.
 16. A file with no `extra time` line gives the same printouts, for the same seed, as it did before there
     was such a line.
+17. Riddles that differ only in marks that don't count are never accepted under two places.
 
 ## Other rules
 - Sharing a stop means being there at the same time. The start isn't a stop, and all the teams get
@@ -58,9 +62,10 @@ None.
   just wasn't needed gets no line.
 - Names ignore case, extra spaces and invisible characters, and a place's name can't have a comma
   or a colon.
-- Two riddles are the same when a child would hear the same words, so case, spacing, line breaks and
-  punctuation don't count. Dots, dashes and spaces do count between digits ("2 - 3", "1.5") and in
-  Morse of two letters or more, and so do other signs and pictures.
+- Two riddles with the same groups of dots and dashes are copies, even if a space or a mark that doesn't
+  count makes those Morse in just one of them, as in `Wood. - What?` and `"Wood". - What?`.
+- A raised dot (`·`) is a dot in Morse. Between digits, all quotes are alike, and a wide mark is like a
+  narrow one.
 - A file is refused for an unknown or repeated setting, two teams or places with one name, one riddle
   under two places, two different times for one walk, a place with no way to the start, a control
   character, a line break other than LF or CR LF between two lines, or a time under a second or over

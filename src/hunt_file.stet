@@ -2,7 +2,7 @@
 import ./grounds { Grounds, PlaceId, Seconds, Walk }
 import ./hunt { Hunt, Level, Pace, Place, Riddle, Team }
 import ./outline { Entry, Mistake, Section, allow_only, single }
-import ./spelling { name_key, wording }
+import ./spelling { name_key, wording, wording_if_spaced_out }
 import ./times
 
 const top_keys: List<Text> = [
@@ -99,7 +99,7 @@ type Survey {
   places: List<Place> = [],
   walks: Map<(PlaceId, PlaceId), Walk> = Map(),
   sight_lines: List<(PlaceId, PlaceId)> = [],
-  answers: Map<Text, PlaceId> = Map(),  // by each riddle's wording
+  answers: Map<Text, PlaceId> = Map(),  // by each riddle's wordings
 }
   // Every riddle so far is on record, so a second place can't be given it.
   claim every id, place in @places {
@@ -124,13 +124,17 @@ fn Survey.add_walk(edit self, from: PlaceId, entry: Entry, name: Str) {
   }
 }
 
-fn Survey.read_riddle(edit self, here: PlaceId, entry: Entry, level: Str) -> Riddle {
-  lines = entry.riddle_lines()
-  answer = @answers.get_or_insert(wording(lines), here)
+fn Survey.add_answer(edit self, here: PlaceId, entry: Entry, words: Text) {
+  answer = @answers.get_or_insert(words, here)
   if answer != here {
     fail entry.mistake("{@places[answer].name} has this riddle too, so it would lead two ways")
   }
+}
 
+fn Survey.read_riddle(edit self, here: PlaceId, entry: Entry, level: Str) -> Riddle {
+  lines = entry.riddle_lines()
+  @add_answer(here, entry, wording_if_spaced_out(lines))
+  @add_answer(here, entry, wording(lines))
   Riddle { level: read_level(entry, level), lines }
 }
 
