@@ -1183,3 +1183,57 @@ test "the brackets of a sum tell two riddles apart, and Morse is a riddle" with 
       == riddle_printout([sandbox], [swing], [kitchen])
   })
 }
+
+test "a riddle with no words is refused by its line" with scenarios {
+  with_tool(() => {
+    expect run_plan(riddle_party("Dig in my sand.", each("???", "...", "/"))) == CommandResult {
+      exit_code: 2,
+      stderr: "hunt: party.txt, line 16: this riddle has no words\n",
+    }
+  })
+}
+
+test "a saved plan that has a riddle with no words can be repaired" with scenarios {
+  with_tool(() => {
+    write_file(
+      "party.txt",
+      riddle_party("Dig in my sand.", "What is 8 / 4? / Swing that many times."),
+    )
+    write_file(
+      "hidden.txt",
+      """
+        cake: Kitchen
+        team: Foxes
+          to Sandbox: Dig in my sand.
+          to Swing: ???
+          to Kitchen: We cook in here.
+
+        """,
+    )
+    expect run_command("repair party.txt hidden.txt") == titled("""
+      {riddle_party_trails}
+      Repair walk
+      -----------
+      Envelopes to leave: 2. To take out: 1. To add: 1.
+
+      1. Sandbox (walk 0:20):
+         [ ] Take out Foxes, clue 2 of 3
+         [ ] Add Foxes, clue 2 of 3, which leads to Swing:
+               What is 8 / 4?
+               Swing that many times.
+
+      Clue slips
+      ----------
+
+      {cut_line}
+        Foxes, clue 2 of 3
+
+            What is 8 / 4?
+            Swing that many times.
+
+        (hidden at Sandbox)
+      {cut_line}
+
+      """)
+  })
+}
