@@ -171,8 +171,15 @@ fn Survey.add_place(edit self, section: Section) {
   @places.push(place)
 }
 
+spec fn all_riddles_say_something(places: [Place]) -> Bool {
+  every place in places {
+    every riddle in place.riddles { not wording(riddle.lines).is_empty() }
+  }
+}
+
 pub fn read(text: Str) -> Hunt {
   claim if succeeds { result.is_unambiguous() }
+  claim if succeeds { all_riddles_say_something(result.places) }
 
   file = outline.read(text)
   allow_only(file.top, top_keys.map(key => key[..]), "The top of the file")

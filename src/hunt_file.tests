@@ -462,3 +462,17 @@ test "Morse, marks between digits, signs and brackets with no letter in them all
     }
   }
 }
+
+test "a riddle is refused for having no words just when nothing in it counts" (
+  picks: [u8; 3],
+  has_something: Bool,
+) {
+  // These have no Morse, since the only dots are single.
+  silent = ["?", ". ", " / ", "/", "!", "“", "」", "।", "؟", "´", "\u{200b},"]
+  things = ["a", "水", "7", "_", "%", "🐸", ":)", "()", " .- -... "]
+  var parts = picks.map(pick => silent[pick % silent.size])
+  if has_something { parts.insert(picks[0] % 4, things[picks[1] % things.size]) }
+
+  expect refusal(small + "\nriddle 1: {parts.join("")}")
+    == if has_something { "accepted" } else { "12: this riddle has no words" }
+}
