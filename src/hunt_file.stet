@@ -106,6 +106,8 @@ type Survey {
     every riddle in place.riddles { @answers.get(wording(riddle.lines)) == id }
   }
 
+  claim all_riddles_say_something(@places)
+
 fn Survey.other_place(self, here: PlaceId, entry: Entry, name: Str) -> PlaceId {
   other = @names.place(entry, name)
   if other == here {
@@ -133,8 +135,11 @@ fn Survey.add_answer(edit self, here: PlaceId, entry: Entry, words: Text) {
 
 fn Survey.read_riddle(edit self, here: PlaceId, entry: Entry, level: Str) -> Riddle {
   lines = entry.riddle_lines()
+  words = wording(lines)
+  if words.is_empty() { fail entry.mistake("this riddle has no words") }
+
   @add_answer(here, entry, wording_if_spaced_out(lines))
-  @add_answer(here, entry, wording(lines))
+  @add_answer(here, entry, words)
   Riddle { level: read_level(entry, level), lines }
 }
 
