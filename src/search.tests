@@ -418,3 +418,21 @@ test "an extra time where no team can stop makes no difference to the trails" (
 
   expect find_stops(hunt, seed, changes_per_team: 20) == usual
 }
+
+// The cake and a stop for each team are around the start. The first stop is a slow one.
+fn one_stop_each(length: Int, extra: Int, walks: [Int]) -> Hunt {
+  var file = "start: Start\ncake: Cake\nlength: {length}s\nplace: Start\n"
+  file += "place: Cake\nwalk to Start: 20s\nriddle 1: Cake\n"
+  for id, walk in walks {
+    file += "team: {id}\nreading level: 1\nplace: {id}\nwalk to Start: {walk}s\nriddle 1: {id}\n"
+    if id == 0 { file += "extra time: {extra}s\n" }
+  }
+
+  hunt_file.read(file)
+}
+
+test "a short hunt is made longer, so that the others can match the team with the slow stop" {
+  set_time_limit(120s)
+  hunt = one_stop_each(length: each(180, 300), extra: each(300, 360), walks: [20, 20, 20, 20])
+  expect finishes(hunt, find_stops(hunt, each(1..=20))).all(finish => 600 <= finish <= 660)
+}
