@@ -436,3 +436,31 @@ test "a short hunt is made longer, so that the others can match the team with th
   hunt = one_stop_each(length: each(180, 300), extra: each(300, 360), walks: [20, 20, 20, 20])
   expect finishes(hunt, find_stops(hunt, each(1..=20))).all(finish => 600 <= finish <= 660)
 }
+
+// Whether `count` teams that are all alike can each have one of the trails. Every rule is about one
+// team or two, so `pair` is the hunt with just two of them.
+fn have_room_for(pair: Hunt, count: Int, trails: [List<PlaceId>]) -> Bool {
+  if count == 0 { return true }
+
+  for at, trail in trails {
+    others = trails[at + 1..].filter(other => is_plan(pair, [trail, other]))
+    if have_room_for(pair, count - 1, others) { return true }
+  }
+
+  false
+}
+
+type Stroll = Int where 10 <= it <= 40
+
+test "whatever length is asked for, four teams in four stops get a plan whenever there is one" (
+  length: Extra,
+  extra: Extra,
+  walks: [Stroll; 4],
+  seed: Int,
+) {
+  set_time_limit(120s)
+  hunt = one_stop_each(length, extra, walks.map(walk => Int(walk)))
+  pair = Hunt { ..hunt, teams: hunt.teams[..2] }
+  expect is_plan(hunt, find_stops(hunt, seed, changes_per_team: 20_000))
+    == have_room_for(pair, 4, all_orders(hunt.possible_stops(hunt.teams[0])))
+}
