@@ -38,9 +38,15 @@ const rehearsed_strictness = 3
 // have others, so a hunt with slow stops then gets some hotter tries.
 const slow_stop_tries = 3
 
-// If none keeps the rules, each later try aims for a shorter hunt, which leaves more room, and the
-// last takes any length at all.
+// If none keeps the rules, each later try aims for a shorter hunt, which leaves more room, and then
+// one takes any length at all.
 const shorter_percents = [80, 60, 40, 20]
+
+// Where some team has to take a slow stop or a long walk, the others need time to match it. So last
+// come many quick tries that ignore the length. They aim for the time that the teams need for one
+// stop each, and then for more and more, up to three times that.
+const longer_tries = 200
+const longer_try_fraction = 50  // Each has one in this many of the usual changes.
 
 // `kept` is the count of envelopes that stay, which is 0 except in a repair.
 data Score { broken_rules: Int = 0, kept: Int = 0, cost: Int = 0 }
@@ -296,9 +302,31 @@ fn Search.anneal_from(
   best
 }
 
-// Returns a list of stops for each team. If it finds none that keep the rules, it returns the last
-// that it tried, whose flaws show the parents what's in the way. The same seed gives the same
-// answer.
+// About when the last team would finish, if each had just one stop and no two had the same.
+fn Search.time_for_one_stop(self) -> Int {
+  times = List.filled_by(@hunt.teams.size, team => {
+    finishes = @choices[team].map(stop => Route(@hunt, team, [stop]).finish).sorted()
+    finishes[min(@hunt.teams.size, finishes.size) - 1]
+  })
+
+  times.max() else panic("a hunt has a team")
+}
+
+// The first trails of the longer tries that keep the rules.
+fn Search.longer_routes(self, changes: Int, edit rng: Rng) -> List<Route>? {
+  shortest = @time_for_one_stop()
+  var search = copy self
+  for at in 0..longer_tries {
+    search.aim = shortest + 2 * shortest * at / longer_tries
+    draft = search.anneal(changes / longer_try_fraction, edit rng)
+    if draft.score.broken_rules == 0 { return routes_for(@hunt, draft.stops) }
+  }
+
+  none
+}
+
+// Returns a list of stops for each team. If it finds none that keep the rules, it returns some that
+// it tried, whose flaws show the parents what's in the way. The same seed gives the same answer.
 pub fn find_stops(
   hunt: Hunt,
   seed: Int,
@@ -342,6 +370,10 @@ pub fn find_stops(
   }
 
   if best.score.broken_rules > 0 { best = Search(hunt, none).anneal(changes, edit rng) }
+
+  if best.score.broken_rules > 0 and full_length.longer_routes(changes, edit rng) is some(routes) {
+    best = full_length.anneal_from(routes, first_temperature, changes, edit rng)
+  }
 
   best.stops
 }
