@@ -3,6 +3,7 @@ import ./hunt { Place, Riddle }
 import ./hunt_file
 import ./plan
 import ./plan_file
+import ./planner
 import ./samples { all_orders, garden, is_plan, yard, yard_with }
 
 fn finishes(hunt: Hunt, stops: [List<PlaceId>]) -> List<Int> {
@@ -463,4 +464,43 @@ test "whatever length is asked for, four teams in four stops get a plan whenever
   pair = Hunt { ..hunt, teams: hunt.teams[..2] }
   expect is_plan(hunt, find_stops(hunt, seed, changes_per_team: 20_000))
     == have_room_for(pair, 4, all_orders(hunt.possible_stops(hunt.teams[0])))
+}
+
+// The teams walk to a park, where the cake and the hiding places are each ten seconds away.
+data Park {
+  teams: Int = 4,
+  places: Int = 15,
+  walk: Int = 600,
+  length: Int = 1800,
+  is_open: Bool = true,  // The hiding places all see each other.
+}
+
+fn Park.file(self) -> Text {
+  var file = "start: House\ncake: Hut\nlength: {@length}s\nclue time: 1m\n"
+  for team in 0..@teams { file += "team: {team}\nreading level: 1\n" }
+
+  file += "place: House\nplace: Park\nwalk to House: {@walk}s\n"
+  file += "place: Hut\nwalk to Park: 10s\nriddle 1: Hut\n"
+  for place in 0..@places {
+    file += "place: {place}\nwalk to Park: 10s\nriddle 1: Number {place}\n"
+    if @is_open {
+      for other in 0..place { file += "sees: {other}\n" }
+    }
+  }
+
+  file
+}
+
+fn is_on_time(hunt: Hunt, stops: [List<PlaceId>]) -> Bool {
+  is_plan(hunt, stops)
+    and finishes(hunt, stops).all(finish => 9 * hunt.length <= 10 * finish <= 11 * hunt.length)
+}
+
+test "in open ground, the teams get their half an hour, and the parents are warned about sight" {
+  set_time_limit(120s)
+  park = each(Park {}, Park { places: 40 }, Park { teams: 8, places: 20, walk: 300 })
+  hunt = hunt_file.read(park.file())
+  stops = find_stops(hunt, each(1..=5))
+  expect is_on_time(hunt, stops)
+  expect planner.warnings(plan.make(hunt, stops)).any(line => line.contains("can see each other"))
 }
