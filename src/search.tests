@@ -504,3 +504,84 @@ test "in open ground, the teams get their half an hour, and the parents are warn
   expect is_on_time(hunt, stops)
   expect planner.warnings(plan.make(hunt, stops)).any(line => line.contains("can see each other"))
 }
+
+type ParkTeams = Int where 1 <= it <= 8
+type ParkWalk = Int where 1 <= it <= 1800
+type Stay = Int where 300 <= it <= 1200  // Twelve places take up to 1,040 seconds.
+type ParkPlace = Int where 0 <= it < 12
+
+fn is_too_short(hunt: Hunt, stops: [List<PlaceId>]) -> Bool {
+  not is_plan(hunt, stops) or finishes(hunt, stops).any(finish => 10 * finish < 9 * hunt.length)
+}
+
+// The search is kept so brief that luck decides, since this has to hold whatever the luck.
+test "a plan that fills its time without sight lines between stops does with them, for one seed" (
+  teams: ParkTeams,
+  walk: ParkWalk,
+  time_there: Stay,
+  extra: Extra?,
+  lookout: ParkPlace?,
+  hidden: List<(ParkPlace, ParkPlace)>,
+  seed: Int,
+) {
+  park = Park { teams, places: 12, walk, length: walk + time_there, is_open: false }
+  var without = hunt_file.read(park.file())
+  first = without.places.size - park.places
+  without.places[first].extra_time = extra
+
+  var sight_lines = List<(PlaceId, PlaceId)>()
+  if lookout is some(place) { sight_lines.push((first + place, without.cake)) }
+  without.grounds = Grounds(without.places.size, without.start, without.grounds.walks, sight_lines)
+  for one in 0..park.places {
+    for other in 0..one {
+      if not hidden.has((one, other)) { sight_lines.push((first + one, first + other)) }
+    }
+  }
+
+  var open = copy without
+  open.grounds = Grounds(open.places.size, open.start, open.grounds.walks, sight_lines)
+  before = find_stops(without, seed, changes_per_team: 500)
+  after = find_stops(open, seed, changes_per_team: 500)
+  expect is_plan(open, after) or not is_plan(without, before)
+  expect is_on_time(open, after) or not is_on_time(without, before)
+  expect is_too_short(without, before) or not is_too_short(open, after)
+}
+
+// There's room for the teams to go round the park, one place apart, for as long as they need.
+test "nothing that's only to be avoided cuts a hunt short, in a plan or a repair" (
+  teams: ParkTeams,
+  walk: ParkWalk,
+  is_open: Bool,
+  is_cake_in_sight: Bool,
+  are_riddles_easy: Bool,
+  seed: Int,
+) {
+  set_time_limit(120s)
+  var file = Park { teams, places: 16, walk, length: walk + 1000, is_open }.file()
+  if is_cake_in_sight {
+    file = file.replace("place: Hut\n", "place: Hut\nsees: Park\n")
+  }
+
+  if are_riddles_easy { file = file.replace("reading level: 1", "reading level: 2") }
+
+  hunt = hunt_file.read(file)
+  expect is_on_time(hunt, find_stops(hunt, seed, changes_per_team: 2000))
+
+  all_new = List.filled(teams, OldTrail {})
+  expect is_on_time(hunt, repair_stops(hunt, all_new, seed, changes_per_team: 2000))
+}
+
+test "sight lines don't cost a repair its envelopes or its length" (
+  teams: ParkTeams,
+  walk: ParkWalk,
+  seed: Int,
+) {
+  set_time_limit(120s)
+  park = Park { teams, places: 16, walk, length: walk + 1000, is_open: false }
+  saved = saved_plan(hunt_file.read(park.file()))
+  hunt = hunt_file.read(Park { ..park, teams: teams + 1, places: 30, is_open: true }.file())
+  old_trails = old_trails_in(hunt, saved)
+  stops = repair_stops(hunt, old_trails, seed, changes_per_team: 2000)
+  expect count_kept(hunt, old_trails, stops) == saved.count("\n  to ")
+  expect is_on_time(hunt, stops)
+}
