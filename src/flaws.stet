@@ -85,7 +85,13 @@ pub fn find_own(hunt: Hunt, route: Route, found: fn(Flaw)) {
   }
 }
 
-pub fn find_between(hunt: Hunt, one: Route, other: Route, found: fn(Flaw)) {
+pub fn find_between(
+  hunt: Hunt,
+  one: Route,
+  other: Route,
+  found: fn(Flaw),
+  with_sight: Bool = true,
+) {
   teams = Pair { one: one.team, other: other.team }
   for step in one.steps {
     if other.step_to(step.to) is some(theirs) {
@@ -93,6 +99,8 @@ pub fn find_between(hunt: Hunt, one: Route, other: Route, found: fn(Flaw)) {
       if seconds_short > 0 { found(:shared_stop(teams, step.to, seconds_short)) }
       if theirs.from == step.from { found(:same_walk(teams, step.from, step.to)) }
     }
+
+    if not with_sight { continue }
 
     for there in hunt.grounds.seen_from(step.to) {
       theirs = other.step_to(there) else continue
@@ -107,6 +115,34 @@ pub fn find_between(hunt: Hunt, one: Route, other: Route, found: fn(Flaw)) {
 
   seconds_over = (one.finish - other.finish).abs() - hunt.finish_within
   if seconds_over > 0 { found(:uneven(teams, seconds_over)) }
+}
+
+// Whether each place is in sight of each other.
+pub type SightTable { sees: List<List<Bool>> }
+
+// It's none if there are so few sight lines that `find_between` is quicker.
+pub fn sight_table(hunt: Hunt) -> SightTable? {
+  if hunt.grounds.sight_lines.size < hunt.places.size { return none }
+
+  var sees = List.filled(hunt.places.size, List.filled(hunt.places.size, false))
+  for here in 0..sees.size {
+    for there in hunt.grounds.seen_from(here) { sees[here][there] = true }
+  }
+
+  SightTable { sees }
+}
+
+// The count of `in_sight` flaws between two routes. It goes through them together in order of time,
+// so it takes no longer however many places are in sight.
+pub fn SightTable.sightings(self, one: Route, other: Route) -> Int {
+  var count = 0, ours = 0, theirs = 0
+  while ours < one.steps.size and theirs < other.steps.size {
+    (here, there) = (one.steps[ours], other.steps[theirs])
+    if @sees[here.to][there.to] and seconds_too_close(here, there, gap: 0) > 0 { count += 1 }
+    if here.leaves < there.leaves { ours += 1 } else { theirs += 1 }
+  }
+
+  count
 }
 
 // `stops` has a list of stops for each team.

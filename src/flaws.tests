@@ -1,3 +1,4 @@
+import ./grounds { Grounds }
 import ./plan
 import ./samples { cellar, pond, shed, swing, yard, yard_with }
 
@@ -101,4 +102,23 @@ test "the flaws that break a rule are just those that a plan refuses" (
 
   expect not is_broken
   expect made.trails[1].finish() == Route(hunt, 1, stops[1]).finish
+}
+
+test "the table counts just the sightings that are listed" (
+  red: List<Stop>,
+  blue: List<Stop>,
+  lines: [(Stop, Stop); 7],
+  extras: [Gap?; 7],
+  clue_time: Gap,
+) {
+  var hunt = yard()
+  for place, extra in extras { hunt.places[place].extra_time = extra }
+
+  hunt.teams[1].clue_time = clue_time
+  sight_lines = lines.map(((one, other)) => (PlaceId(one), PlaceId(other)))
+  hunt.grounds = Grounds(hunt.places.size, hunt.start, hunt.grounds.walks, sight_lines)
+  stops: List<List<PlaceId>> = [without_repeats(red), without_repeats(blue)]
+  sight = sight_table(hunt) else panic("there are as many sight lines as places")
+  expect sight.sightings(Route(hunt, 0, stops[0]), Route(hunt, 1, stops[1]))
+    == find_all(hunt, stops).count(flaw => flaw is :in_sight(_, _, _, _))
 }

@@ -1,7 +1,7 @@
 // Looks for good trails by simulated annealing: it keeps making a small change to one team's stops,
 // and grows less and less willing to keep a change for the worse.
 import random { Rng }
-import ./flaws { Flaw, Route, TeamId }
+import ./flaws { Flaw, Route, SightTable, TeamId }
 import ./grounds { PlaceId, Seconds }
 import ./hunt { Hunt }
 import ./old_trail { OldTrail }
@@ -62,6 +62,7 @@ type Search {
   leg_time: Int,                 // a typical clue and walk, by which other times are measured
   choices: List<List<PlaceId>>,  // each team's possible stops
   is_easy: List<List<Bool>>,     // for each team, the places with no riddle at its own level
+  sight_table: SightTable?,
   old_trails: [OldTrail] = [],   // one for each team, in a repair
   envelope_reward: Int = 0,      // comes off the cost for each envelope that stays
   min_kept: Int = 0,             // No change may leave fewer envelopes than this.
@@ -79,6 +80,7 @@ fn Search.new(hunt: Hunt, aim: Int?, strictness: Int = 1) -> Search {
       + walks.sum() / walks.size,
     choices,
     is_easy: hunt.teams.map(team => hunt.places.map(place => place.best_level(team) != team.level)),
+    sight_table: flaws.sight_table(hunt),
   }
 }
 
@@ -126,9 +128,11 @@ fn Search.score(self, route: Route, routes: [Route]) -> Score {
   }
 
   flaws.find_own(@hunt, route, flaw => @add_flaw(edit score, flaw))
+  with_sight = @sight_table is none
   for other in routes {
     if other.team == route.team { continue }
-    flaws.find_between(@hunt, route, other, flaw => @add_flaw(edit score, flaw))
+    flaws.find_between(@hunt, route, other, flaw => @add_flaw(edit score, flaw), with_sight)
+    if @sight_table is some(sight) { score.cost += in_sight_cost * sight.sightings(route, other) }
   }
 
   score
