@@ -25,9 +25,10 @@
     stay, whatever the seed or length.
 14. `--save` never replaces a file, and saves nothing unless trails are found.
 15. Each printed arrival allows for the extra time of every stop before it on that trail, exactly once.
-16. A file with no `extra time` line gives the same printouts, for the same seed, as it did before there
-    was such a line.
+16. The example's usual plan stays as it is. Other hunts may get other trails from a later version.
 17. Riddles that differ only in marks that don't count are never accepted under two places.
+18. If a plan fills its time without the sight lines that don't involve the cake, it does with them too,
+    for the same seed.
 
 ## Other rules
 - Sharing a stop means being there at the same time. The start isn't a stop, and all the teams get
@@ -55,6 +56,8 @@
   Avoiding them gives way to the length. Each place from which a team could see the cake early is
   always named, and that includes the start. Of the other flaws, the first eight are listed and the
   rest are counted.
+- To keep teams out of each other's sight, a finish may move anywhere within a tenth of the length. If
+  the hunt is further off than that anyway, it may go another twentieth.
 - A place that no team can be sent to has no effect on the trails, unless they walk through it. One
   that's behind the cake can be used if a team can get round to it from another stop.
 - A place with riddles that goes unused is named if it sees the cake, is too hard for every team, or

@@ -6,10 +6,11 @@ import ./grounds { PlaceId, Seconds }
 import ./hunt { Hunt }
 import ./old_trail { OldTrail }
 
-part search_repair
+part search_repair, search_sight
 
 // The costs are in an order that matters. Breaking a rule costs more than a trail that's one clue
-// too short, and that costs more than the small flaws that leaving out a stop could avoid.
+// too short, and that costs more than the small flaws that leaving out a stop could avoid. Only
+// sightings can add up to more, which search_sight.stet deals with.
 const broken_rule_cost = 10_000
 const missing_clue_cost = 3000
 const same_walk_cost = 500
@@ -63,21 +64,39 @@ type Search {
   choices: List<List<PlaceId>>,  // each team's possible stops
   is_easy: List<List<Bool>>,     // for each team, the places with no riddle at its own level
   sight_table: SightTable?,
-  old_trails: [OldTrail] = [],   // one for each team, in a repair
-  envelope_reward: Int = 0,      // comes off the cost for each envelope that stays
-  min_kept: Int = 0,             // No change may leave fewer envelopes than this.
+  minds_sight: Bool = false,
+  span: Span? = none,           // No change may move a team's finish out of this.
+  old_trails: [OldTrail] = [],  // one for each team, in a repair
+  envelope_reward: Int = 0,     // comes off the cost for each envelope that stays
+  min_kept: Int = 0,            // No change may leave fewer envelopes than this.
+}
+
+// It goes by the walks from the start. But if the stops are close together and far from there, that
+// would make a missing clue look cheap. So it's at most twice a leg to the nearest other stop.
+fn typical_leg_time(hunt: Hunt, choices: [List<PlaceId>]) -> Int {
+  clue_time = hunt.teams.sum(team => Int(team.clue_time)) / hunt.teams.size
+  walks = choices.flat_map(own => own.map(stop => hunt.grounds.seconds(hunt.start, stop)))
+  from_start = clue_time + walks.sum() / walks.size
+
+  stops = Set.of(choices.flat_map(own => own)).keys()
+  hops = stops.filter_map(from => {
+    stops.filter(to => to != from).map(to => hunt.grounds.seconds(from, to)).min()
+  })
+
+  if hops.is_empty() {
+    from_start
+  } else {
+    min(from_start, 2 * (clue_time + hops.sum() / hops.size))
+  }
 }
 
 fn Search.new(hunt: Hunt, aim: Int?, strictness: Int = 1) -> Search {
   choices = hunt.teams.map(team => hunt.possible_stops(team))
-  walks = choices.flat_map(stops => stops.map(stop => hunt.grounds.seconds(hunt.start, stop)))
-
   Search {
     hunt,
     aim,
     strictness,
-    leg_time: hunt.teams.sum(team => Int(team.clue_time)) / hunt.teams.size
-      + walks.sum() / walks.size,
+    leg_time: typical_leg_time(hunt, choices),
     choices,
     is_easy: hunt.teams.map(team => hunt.places.map(place => place.best_level(team) != team.level)),
     sight_table: flaws.sight_table(hunt),
@@ -128,11 +147,17 @@ fn Search.score(self, route: Route, routes: [Route]) -> Score {
   }
 
   flaws.find_own(@hunt, route, flaw => @add_flaw(edit score, flaw))
-  with_sight = @sight_table is none
   for other in routes {
     if other.team == route.team { continue }
-    flaws.find_between(@hunt, route, other, flaw => @add_flaw(edit score, flaw), with_sight)
-    if @sight_table is some(sight) { score.cost += in_sight_cost * sight.sightings(route, other) }
+    if @minds_sight and @sight_table is none {
+      flaws.find_between(@hunt, route, other, flaw => @add_flaw(edit score, flaw))
+      continue
+    }
+
+    flaws.find_between(@hunt, route, other, flaw => @add_flaw(edit score, flaw), with_sight: false)
+    if @minds_sight and @sight_table is some(sight) {
+      score.cost += in_sight_cost * sight.sightings(route, other)
+    }
   }
 
   score
@@ -248,12 +273,23 @@ fn Search.best_rehearsal(self, count: Int, edit rng: Rng) -> List<Route>? {
 
 data Draft { stops: List<List<PlaceId>>, score: Score }
 
+fn routes_for(hunt: Hunt, stops: [List<PlaceId>]) -> List<Route> {
+  List.filled_by(stops.size, team => Route(hunt, team, stops[team]))
+}
+
+fn Draft.finishes(self, hunt: Hunt) -> List<Int> {
+  routes_for(hunt, @stops).map(route => route.finish)
+}
+
 // Whether it keeps the rules and fills the time.
 fn Draft.is_good_enough(self, hunt: Hunt) -> Bool {
-  if @score.broken_rules > 0 { return false }
+  @score.broken_rules == 0
+    and @finishes(hunt).all(finish => finish > hunt.length or hunt.is_about_the_length(finish))
+}
 
-  finishes = List.filled_by(@stops.size, team => Route(hunt, team, @stops[team]).finish)
-  finishes.all(finish => finish > hunt.length or hunt.is_about_the_length(finish))
+// Whether it keeps the rules, and is neither too short nor too long.
+fn Draft.is_on_time(self, hunt: Hunt) -> Bool {
+  @score.broken_rules == 0 and @finishes(hunt).all(finish => hunt.is_about_the_length(finish))
 }
 
 // The extra times of the teams' possible stops.
@@ -289,6 +325,8 @@ fn Search.anneal_from(
     temperature *= cooling
     team: TeamId = rng.below(routes.size)
     changed = Route(@hunt, team, @changed_stops(routes[team], edit rng))
+    if @span is some(span) and not span.has(changed.finish) { continue }
+
     before = @score(routes[team], routes)
     after = @score(changed, routes)
     if total.kept + after.kept - before.kept < @min_kept { continue }
@@ -329,15 +367,8 @@ fn Search.longer_routes(self, changes: Int, edit rng: Rng) -> List<Route>? {
   none
 }
 
-// Returns a list of stops for each team. If it finds none that keep the rules, it returns some that
-// it tried, whose flaws show the parents what's in the way. The same seed gives the same answer.
-pub fn find_stops(
-  hunt: Hunt,
-  seed: Int,
-  changes_per_team: Size = usual_changes_per_team,
-) -> List<List<PlaceId>> {
-  require hunt.teams.size > 0
-
+// The trails that the hunt would get if no stops were in sight of each other.
+fn find_ignoring_sight(hunt: Hunt, seed: Int, changes_per_team: Size) -> Draft {
   var rng = random.new(seed)
   changes = changes_per_team * hunt.teams.size
   full_length = Search(hunt, hunt.length)
@@ -377,6 +408,36 @@ pub fn find_stops(
 
   if best.score.broken_rules > 0 and full_length.longer_routes(changes, edit rng) is some(routes) {
     best = full_length.anneal_from(routes, first_temperature, changes, edit rng)
+  }
+
+  best
+}
+
+// Returns a list of stops for each team. If it finds none that keep the rules, it returns some that
+// it tried, whose flaws show the parents what's in the way. The same seed gives the same answer.
+pub fn find_stops(
+  hunt: Hunt,
+  seed: Int,
+  changes_per_team: Size = usual_changes_per_team,
+) -> List<List<PlaceId>> {
+  require hunt.teams.size > 0
+
+  var rng = random.new(seed)
+  changes = changes_per_team * hunt.teams.size
+  search = Search { ..Search(hunt, hunt.length), minds_sight: true }
+  if not search.has_stops_in_sight() {
+    return find_ignoring_sight(hunt, seed, changes_per_team).stops
+  }
+
+  // Sight is best avoided from the outset, but only if that leaves the hunt its length.
+  var best = search.anneal(changes, edit rng)
+  if not best.is_on_time(hunt) {
+    return search.polish(find_ignoring_sight(hunt, seed, changes_per_team), changes, edit rng).stops
+  }
+
+  for _ in 1..full_length_tries {
+    draft = search.anneal(changes, edit rng)
+    if draft.is_on_time(hunt) and draft.score.is_better_than(best.score) { best = draft }
   }
 
   best.stops

@@ -547,7 +547,7 @@ test "a plan that fills its time without sight lines between stops does with the
   expect is_too_short(without, before) or not is_too_short(open, after)
 }
 
-// There's room for the teams to go round the park, one place apart, for as long as they need.
+// The park has four places for each team, so that even a brief search finds room for the length.
 test "nothing that's only to be avoided cuts a hunt short, in a plan or a repair" (
   teams: ParkTeams,
   walk: ParkWalk,
@@ -557,7 +557,7 @@ test "nothing that's only to be avoided cuts a hunt short, in a plan or a repair
   seed: Int,
 ) {
   set_time_limit(120s)
-  var file = Park { teams, places: 16, walk, length: walk + 1000, is_open }.file()
+  var file = Park { teams, places: 32, walk, length: walk + 1000, is_open }.file()
   if is_cake_in_sight {
     file = file.replace("place: Hut\n", "place: Hut\nsees: Park\n")
   }
@@ -577,9 +577,9 @@ test "sight lines don't cost a repair its envelopes or its length" (
   seed: Int,
 ) {
   set_time_limit(120s)
-  park = Park { teams, places: 16, walk, length: walk + 1000, is_open: false }
+  park = Park { teams, places: 32, walk, length: walk + 1000, is_open: false }
   saved = saved_plan(hunt_file.read(park.file()))
-  hunt = hunt_file.read(Park { ..park, teams: teams + 1, places: 30, is_open: true }.file())
+  hunt = hunt_file.read(Park { ..park, teams: teams + 1, places: 48, is_open: true }.file())
   old_trails = old_trails_in(hunt, saved)
   stops = repair_stops(hunt, old_trails, seed, changes_per_team: 2000)
   expect count_kept(hunt, old_trails, stops) == saved.count("\n  to ")

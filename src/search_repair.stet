@@ -64,10 +64,6 @@ fn Search.partly_restored_stops(self, route: Route, edit rng: Rng) -> List<Place
   @restored_stops(route, first, first + 1 + rng.below(rng.below(count - first) + 1), edit rng)
 }
 
-fn routes_for(hunt: Hunt, stops: [List<PlaceId>]) -> List<Route> {
-  List.filled_by(stops.size, team => Route(hunt, team, stops[team]))
-}
-
 // The old trails, with random stops in place of those that are gone.
 fn Search.old_routes(self, edit rng: Rng) -> List<Route> {
   List.filled_by(@hunt.teams.size, team => {
@@ -146,5 +142,5 @@ pub fn repair_stops(
     best = search.anneal_from(routes_for(hunt, best.stops), next.hottest, changes / 2, edit rng)
   }
 
-  best.stops
+  search.polish(best, changes, edit rng).stops
 }
