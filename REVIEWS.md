@@ -131,3 +131,7 @@ or in the kind of hyphen.** In README.md's first file, change the level 1 riddle
 6. **Should README.md's times allow for sight lines?** It says that four teams take under a second. In
    100 places, for two hours with `clue time: 1m`, they take 2 seconds, or 30 if all are in sight of each
    other.
+
+## Since these reviews
+The three bugs above are fixed. The owner has settled the first review's questions 1 and 7, and the
+second's question 6 and the slash in its question 1. On the others, the behavior stands.
