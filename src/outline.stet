@@ -26,8 +26,9 @@ fn is_division(before: Str, after: Str) -> Bool {
 // The value, as the lines of a riddle.
 pub fn Entry.riddle_lines(self) -> List<Text> {
   var lines = List<Text>()
-  for piece in @value.split_text(" / ") {
-    if lines.last() is some(line) and is_division(line, piece) {
+  pieces = @value.split_text(" / ")
+  for at, piece in pieces {
+    if at > 0 and is_division(pieces[at - 1], piece) {
       lines[lines.size - 1] += " / {piece}"
     } else {
       lines.push(piece)

@@ -63,12 +63,12 @@ type Search {
   leg_time: Int,                 // a typical clue and walk, by which other times are measured
   choices: List<List<PlaceId>>,  // each team's possible stops
   is_easy: List<List<Bool>>,     // for each team, the places with no riddle at its own level
-  sight_table: SightTable?,
-  minds_sight: Bool = false,
-  span: Span? = none,           // No change may move a team's finish out of this.
-  old_trails: [OldTrail] = [],  // one for each team, in a repair
-  envelope_reward: Int = 0,     // comes off the cost for each envelope that stays
-  min_kept: Int = 0,            // No change may leave fewer envelopes than this.
+  sight_table: SightTable?,      // a quicker way to count sightings, if there are many sight lines
+  minds_sight: Bool = false,     // whether teams in sight of each other cost anything
+  span: Span? = none,            // No change may move a team's finish out of this.
+  old_trails: [OldTrail] = [],   // one for each team, in a repair
+  envelope_reward: Int = 0,      // comes off the cost for each envelope that stays
+  min_kept: Int = 0,             // No change may leave fewer envelopes than this.
 }
 
 // It goes by the walks from the start. But if the stops are close together and far from there, that
