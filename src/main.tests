@@ -2,9 +2,10 @@
 import server/scenarios {
   CommandResult, main_host, read_file, run_command, start_command, write_file,
 }
+import ./end_to_end/helpers { cut_line, run_plan, titled }
 import ./samples { yard_file }
 
-fn with_tool(scene: fn()) {
+pub fn with_tool(scene: fn()) {
   scenarios.run(main, autostart: false, files: [("yard", yard_file)], scene)
 }
 
@@ -296,12 +297,6 @@ test "a repair can be saved, but not over the plan that it repairs" with scenari
     expect page.contains("<p>Envelopes to leave: 6. To take out: 0. To add: 0.</p>")
     expect read_file("next") == read_file("hidden")
   })
-}
-
-const cut_line = "- - - - - - - - - - - - - - - - - - - - - - - - - - - - - - - - - - - - - - -"
-
-fn titled(sections: Str) -> CommandResult {
-  CommandResult { stdout: "Treasure hunt\n=============\n\n{sections}" }
 }
 
 const swing_party = """
@@ -791,11 +786,6 @@ const sandbox_party = """
     riddle 1: We cook in here.
 
   """
-
-fn run_plan(text: Str) -> CommandResult {
-  write_file("party.txt", text)
-  run_command("plan party.txt")
-}
 
 const trails_heading = """
   Trails
