@@ -85,6 +85,15 @@ pub fn find_own(hunt: Hunt, route: Route, found: fn(Flaw)) {
   }
 }
 
+// Gives each place where the other team can be seen from this step's stop, and from what time.
+fn find_seen(hunt: Hunt, step: Step, other: Route, found: fn(PlaceId, Int)) {
+  for there in hunt.grounds.seen_from(step.to) {
+    theirs = other.step_to(there) else continue
+    at = max(step.arrives, theirs.arrives)
+    if at < min(step.leaves, theirs.leaves) { found(there, at) }
+  }
+}
+
 pub fn find_between(
   hunt: Hunt,
   one: Route,
@@ -100,12 +109,8 @@ pub fn find_between(
       if theirs.from == step.from { found(:same_walk(teams, step.from, step.to)) }
     }
 
-    if not with_sight { continue }
-
-    for there in hunt.grounds.seen_from(step.to) {
-      theirs = other.step_to(there) else continue
-      at = max(step.arrives, theirs.arrives)
-      if at < min(step.leaves, theirs.leaves) { found(:in_sight(teams, step.to, there, at)) }
+    if with_sight {
+      find_seen(hunt, step, other, (there, at) => found(:in_sight(teams, step.to, there, at)))
     }
   }
 
@@ -117,32 +122,58 @@ pub fn find_between(
   if seconds_over > 0 { found(:uneven(teams, seconds_over)) }
 }
 
-// Whether each place is in sight of each other.
-pub type SightTable { sees: List<List<Bool>> }
+// The quicker way to count a hunt's `in_sight` flaws. Where there are many sight lines, that's by a
+// table of whether each place is in sight of each other.
+pub type Sight = by_lines | by_table(List<List<Bool>>)
 
-// It's none if there are so few sight lines that `find_between` is quicker.
-pub fn sight_table(hunt: Hunt) -> SightTable? {
-  if hunt.grounds.sight_lines.size < hunt.places.size { return none }
+pub fn Sight.new(hunt: Hunt) -> Sight {
+  if hunt.grounds.sight_lines.size < hunt.places.size { return :by_lines }
 
   var sees = List.filled(hunt.places.size, List.filled(hunt.places.size, false))
   for here in 0..sees.size {
     for there in hunt.grounds.seen_from(here) { sees[here][there] = true }
   }
 
-  SightTable { sees }
+  :by_table(sees)
 }
 
-// The count of `in_sight` flaws between two routes. It goes through them together in order of time,
-// so it takes no longer however many places are in sight.
-pub fn SightTable.sightings(self, one: Route, other: Route) -> Int {
+fn sightings_by_lines(hunt: Hunt, one: Route, routes: [Route]) -> Int {
+  var count = 0
+  for step in one.steps {
+    if hunt.grounds.seen_from(step.to).is_empty() { continue }
+    for other in routes {
+      if other.team != one.team {
+        find_seen(hunt, step, other, (_, _) => { count += 1 })
+      }
+    }
+  }
+
+  count
+}
+
+// This goes through both routes together in order of time, so it takes no longer however many
+// places are in sight.
+fn sightings_by_table(sees: [List<Bool>], one: Route, other: Route) -> Int {
   var count = 0, ours = 0, theirs = 0
   while ours < one.steps.size and theirs < other.steps.size {
     (here, there) = (one.steps[ours], other.steps[theirs])
-    if @sees[here.to][there.to] and seconds_too_close(here, there, gap: 0) > 0 { count += 1 }
+    if sees[here.to][there.to] and seconds_too_close(here, there, gap: 0) > 0 { count += 1 }
     if here.leaves < there.leaves { ours += 1 } else { theirs += 1 }
   }
 
   count
+}
+
+// The count of `in_sight` flaws between one route and those of the other teams.
+pub fn Sight.sightings(self, hunt: Hunt, one: Route, routes: [Route]) -> Int {
+  match self {
+    :by_lines => sightings_by_lines(hunt, one, routes)
+    :by_table(sees) => routes.sum(other => if other.team == one.team {
+      0
+    } else {
+      sightings_by_table(sees, one, other)
+    })
+  }
 }
 
 // `stops` has a list of stops for each team.

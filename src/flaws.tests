@@ -104,7 +104,7 @@ test "the flaws that break a rule are just those that a plan refuses" (
   expect made.trails[1].finish() == Route(hunt, 1, stops[1]).finish
 }
 
-test "the table counts just the sightings that are listed" (
+test "both ways of counting find just the sightings that are listed" (
   red: List<Stop>,
   blue: List<Stop>,
   lines: [(Stop, Stop); 7],
@@ -118,7 +118,10 @@ test "the table counts just the sightings that are listed" (
   sight_lines = lines.map(((one, other)) => (PlaceId(one), PlaceId(other)))
   hunt.grounds = Grounds(hunt.places.size, hunt.start, hunt.grounds.walks, sight_lines)
   stops: List<List<PlaceId>> = [without_repeats(red), without_repeats(blue)]
-  sight = sight_table(hunt) else panic("there are as many sight lines as places")
-  expect sight.sightings(Route(hunt, 0, stops[0]), Route(hunt, 1, stops[1]))
-    == find_all(hunt, stops).count(flaw => flaw is :in_sight(_, _, _, _))
+  routes = [Route(hunt, 0, stops[0]), Route(hunt, 1, stops[1])]
+  listed = find_all(hunt, stops).count(flaw => flaw is :in_sight(_, _, _, _))
+  expect Sight.new(hunt) is :by_table(_)
+  for sight in [Sight.new(hunt), :by_lines] {
+    expect sight.sightings(hunt, routes[0], routes) == listed
+  }
 }

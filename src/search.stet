@@ -1,22 +1,13 @@
 // Looks for good trails by simulated annealing: it keeps making a small change to one team's stops,
 // and grows less and less willing to keep a change for the worse.
 import random { Rng }
-import ./flaws { Flaw, Route, SightTable, TeamId }
+import ./flaws { Route, Sight, TeamId }
 import ./grounds { PlaceId, Seconds }
 import ./hunt { Hunt }
 import ./old_trail { OldTrail }
+import ./search/costs { Costs, Hidden, Score }
 
 part search_repair, search_sight
-
-// The costs are in an order that matters. Breaking a rule costs more than a trail that's one clue
-// too short, and that costs more than the small flaws that leaving out a stop could avoid. Only
-// sightings can add up to more, which search_sight.stet deals with.
-const broken_rule_cost = 10_000
-const missing_clue_cost = 3000
-const same_walk_cost = 500
-const glimpse_cost = 400
-const in_sight_cost = 250
-const easy_riddle_cost = 60
 
 const first_temperature = 10_000.0
 const last_temperature = 10.0
@@ -49,130 +40,21 @@ const shorter_percents = [80, 60, 40, 20]
 const longer_tries = 200
 const longer_try_fraction = 50  // Each has one in this many of the usual changes.
 
-// `kept` is the count of envelopes that stay, which is 0 except in a repair.
-data Score { broken_rules: Int = 0, kept: Int = 0, cost: Int = 0 }
-
-fn Score.is_better_than(self, other: Score) -> Bool {
-  (@broken_rules > 0, -@kept, @cost) < (other.broken_rules > 0, -other.kept, other.cost)
-}
-
 type Search {
   hunt: read Hunt,
-  aim: Int?,                     // when the teams should finish, or none if any length will do
-  strictness: Int,               // multiplies the cost of a broken rule
-  leg_time: Int,                 // a typical clue and walk, by which other times are measured
+  costs: Costs,
   choices: List<List<PlaceId>>,  // each team's possible stops
-  is_easy: List<List<Bool>>,     // for each team, the places with no riddle at its own level
-  sight_table: SightTable?,      // a quicker way to count sightings, if there are many sight lines
-  minds_sight: Bool = false,     // whether teams in sight of each other cost anything
   span: Span? = none,            // No change may move a team's finish out of this.
   old_trails: [OldTrail] = [],   // one for each team, in a repair
-  envelope_reward: Int = 0,      // comes off the cost for each envelope that stays
   min_kept: Int = 0,             // No change may leave fewer envelopes than this.
-}
-
-// It goes by the walks from the start. But if the stops are close together and far from there, that
-// would make a missing clue look cheap. So it's at most twice a leg to the nearest other stop.
-fn typical_leg_time(hunt: Hunt, choices: [List<PlaceId>]) -> Int {
-  clue_time = hunt.teams.sum(team => Int(team.clue_time)) / hunt.teams.size
-  walks = choices.flat_map(own => own.map(stop => hunt.grounds.seconds(hunt.start, stop)))
-  from_start = clue_time + walks.sum() / walks.size
-
-  stops = Set.of(choices.flat_map(own => own)).keys()
-  hops = stops.filter_map(from => {
-    stops.filter(to => to != from).map(to => hunt.grounds.seconds(from, to)).min()
-  })
-
-  if hops.is_empty() {
-    from_start
-  } else {
-    min(from_start, 2 * (clue_time + hops.sum() / hops.size))
-  }
 }
 
 fn Search.new(hunt: Hunt, aim: Int?, strictness: Int = 1) -> Search {
   choices = hunt.teams.map(team => hunt.possible_stops(team))
-  Search {
-    hunt,
-    aim,
-    strictness,
-    leg_time: typical_leg_time(hunt, choices),
-    choices,
-    is_easy: hunt.teams.map(team => hunt.places.map(place => place.best_level(team) != team.level)),
-    sight_table: flaws.sight_table(hunt),
-  }
-}
-
-// A rule costs more the further it's broken, so that the search can feel its way out.
-fn Search.rule_cost(self, seconds: Int) -> Int {
-  broken_rule_cost / 2 + broken_rule_cost * seconds / @leg_time
-}
-
-fn Search.cost_of(self, flaw: Flaw) -> Int {
-  match flaw {
-    :passes_cake(_, _, _) => 2 * broken_rule_cost
-    :shared_stop(_, _, seconds) => @rule_cost(seconds)
-    // A team that leaves the pack is uneven with every other team. If the pairs didn't share the
-    // cost, a large pack could never move.
-    :uneven(_, seconds) => @rule_cost(seconds) * 3 / max(@hunt.teams.size - 1, 3)
-    :same_walk(_, _, _) => same_walk_cost
-    :glimpse(_, _, _) => glimpse_cost
-    :in_sight(_, _, _, _) => in_sight_cost
-  }
-}
-
-fn Search.add_flaw(self, edit score: Score, flaw: Flaw) {
-  if flaw.breaks_a_rule() {
-    score.broken_rules += 1
-    score.cost += @strictness * @cost_of(flaw)
-  } else {
-    score.cost += @cost_of(flaw)
-  }
-}
-
-// Being within a twentieth of the aim costs little.
-fn Search.length_cost(self, route: Route) -> Int {
-  aim = @aim else return 0
-  seconds_off = (route.finish - aim).abs()
-  missing_clue_cost * (max(seconds_off - aim / 20, 0) + seconds_off / 30) / @leg_time
-}
-
-// The part of the score that depends on this route, given the other teams' routes.
-fn Search.score(self, route: Route, routes: [Route]) -> Score {
-  easy_riddles = route.stops.count(stop => @is_easy[route.team][stop])
-  var score = Score { cost: @length_cost(route) + easy_riddle_cost * easy_riddles }
-  if @old_trails.get(route.team) is some(old_trail) {
-    score.kept = old_trail.count_staying(@hunt, route.stops)
-    score.cost -= @envelope_reward * score.kept
-  }
-
-  flaws.find_own(@hunt, route, flaw => @add_flaw(edit score, flaw))
-  for other in routes {
-    if other.team == route.team { continue }
-    if @minds_sight and @sight_table is none {
-      flaws.find_between(@hunt, route, other, flaw => @add_flaw(edit score, flaw))
-      continue
-    }
-
-    flaws.find_between(@hunt, route, other, flaw => @add_flaw(edit score, flaw), with_sight: false)
-    if @minds_sight and @sight_table is some(sight) {
-      score.cost += in_sight_cost * sight.sightings(route, other)
-    }
-  }
-
-  score
-}
-
-fn Search.total_score(self, routes: [Route]) -> Score {
-  var total = Score {}
-  for team, route in routes {
-    score = @score(route, routes[..team])
-    total.broken_rules += score.broken_rules
-    total.kept += score.kept
-    total.cost += score.cost
-  }
-
-  total
+  var costs = Costs(hunt, choices)
+  costs.aim = aim
+  costs.strictness = strictness
+  Search { hunt, costs, choices }
 }
 
 // Returns the route's stops with one random change. They never repeat, and there's at least one.
@@ -204,7 +86,7 @@ fn Search.changed_stops(self, route: Route, edit rng: Rng) -> List<PlaceId> {
 // Whether the route's last stop is a slow one that takes it well past the aim. A search mustn't
 // begin with those. If every team had one, none could drop it without finishing far ahead.
 fn Search.overshoots(self, route: Route) -> Bool {
-  aim = @aim else return false
+  aim = @costs.aim else return false
   last = route.stops.last() else return false
   @hunt.places[last].extra_time is not none and route.finish > aim + aim / 10
 }
@@ -213,7 +95,7 @@ fn Search.overshoots(self, route: Route) -> Bool {
 fn Search.first_route(self, team: TeamId, edit rng: Rng) -> Route {
   var stops = @choices[team]
   rng.shuffle(edit stops)
-  aim = @aim else return Route(@hunt, team, [stops[0]])
+  aim = @costs.aim else return Route(@hunt, team, [stops[0]])
   var route = Route(@hunt, team, [])
   for stop in stops {
     longer = Route(@hunt, team, route.stops + [stop])
@@ -261,7 +143,7 @@ fn Search.best_rehearsal(self, count: Int, edit rng: Rng) -> List<Route>? {
   var best: List<Route>? = none, lowest_cost = Int.max_value()
   for _ in 0..count {
     routes = @rehearse(edit rng) else continue
-    cost = @total_score(routes).cost
+    cost = @costs.total_score(routes).cost
     if cost < lowest_cost {
       best = routes
       lowest_cost = cost
@@ -301,7 +183,7 @@ fn Search.extra_times(self) -> List<Seconds> {
 // others for a while. It's none if no team can have a slow stop.
 fn Search.slow_stop_temperature(self) -> F64? {
   longest = try @extra_times().max()
-  first_temperature * F64(@leg_time + longest) / F64(@leg_time)
+  first_temperature * F64(@costs.leg_time + longest) / F64(@costs.leg_time)
 }
 
 fn Search.anneal(self, changes: Int, edit rng: Rng, hottest: F64 = first_temperature) -> Draft {
@@ -317,7 +199,7 @@ fn Search.anneal_from(
   edit rng: Rng,
   coolest: F64 = last_temperature,
 ) -> Draft {
-  var routes = first_routes, total = @total_score(routes)
+  var routes = first_routes, total = @costs.total_score(routes)
   var best = Draft { stops: routes.map(route => route.stops), score: total }
   var temperature = hottest
   cooling = (coolest / hottest).pow(1.0 / F64(changes))
@@ -327,8 +209,8 @@ fn Search.anneal_from(
     changed = Route(@hunt, team, @changed_stops(routes[team], edit rng))
     if @span is some(span) and not span.has(changed.finish) { continue }
 
-    before = @score(routes[team], routes)
-    after = @score(changed, routes)
+    before = @costs.score(routes[team], routes)
+    after = @costs.score(changed, routes)
     if total.kept + after.kept - before.kept < @min_kept { continue }
     if rng.float() >= (F64(before.cost - after.cost) / temperature).exp() { continue }
 
@@ -359,7 +241,7 @@ fn Search.longer_routes(self, changes: Int, edit rng: Rng) -> List<Route>? {
   shortest = @time_for_one_stop()
   var search = copy self
   for at in 0..longer_tries {
-    search.aim = shortest + 2 * shortest * at / longer_tries
+    search.costs.aim = shortest + 2 * shortest * at / longer_tries
     draft = search.anneal(changes / longer_try_fraction, edit rng)
     if draft.score.broken_rules == 0 { return routes_for(@hunt, draft.stops) }
   }
@@ -424,7 +306,8 @@ pub fn find_stops(
 
   var rng = random.new(seed)
   changes = changes_per_team * hunt.teams.size
-  search = Search { ..Search(hunt, hunt.length), minds_sight: true }
+  var search = Search(hunt, hunt.length)
+  search.costs.sight = Sight.new(hunt)
   if not search.has_stops_in_sight() {
     return find_ignoring_sight(hunt, seed, changes_per_team).stops
   }

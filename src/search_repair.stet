@@ -75,7 +75,7 @@ fn Search.old_routes(self, edit rng: Rng) -> List<Route> {
 
 // Scores the stops afresh, so that drafts from searches with different aims can be compared.
 fn Search.draft(self, take stops: List<List<PlaceId>>) -> Draft {
-  score = @total_score(routes_for(@hunt, stops))
+  score = @costs.total_score(routes_for(@hunt, stops))
   Draft { stops, score }
 }
 
@@ -99,10 +99,11 @@ fn Search.quick_try(self, changes: Int, edit rng: Rng) -> Draft {
     search.lock_slow_stops(extras[rng.below(extras.size)])
   }
 
-  keepers = search.old_routes(edit rng).filter(route => @score(route, []).kept > 0)
-  if rng.choice(keepers) is some(route) { search.aim = route.finish }
-  search.envelope_reward = envelope_rewards[rng.below(envelope_rewards.size)]
-  search.strictness = 1 + rng.below(2)
+  keepers = search.old_routes(edit rng).filter(route => @costs.score(route, []).kept > 0)
+  if rng.choice(keepers) is some(route) { search.costs.aim = route.finish }
+  reward = envelope_rewards[rng.below(envelope_rewards.size)]
+  search.costs.hidden = Hidden { old_trails: @old_trails, reward }
+  search.costs.strictness = 1 + rng.below(2)
 
   routes = search.old_routes(edit rng)
   @draft(
@@ -123,6 +124,7 @@ pub fn repair_stops(
   var rng = random.new(seed)
   changes = changes_per_team * hunt.teams.size
   var search = Search { ..Search(hunt, hunt.length), old_trails }
+  search.costs.hidden = Hidden { old_trails }
   var best = search.quick_try(changes / quick_try_fraction, edit rng)
   for _ in 1..quick_tries {
     draft = search.quick_try(changes / quick_try_fraction, edit rng)
@@ -136,8 +138,8 @@ pub fn repair_stops(
   }
 
   for next in follow_ups {
-    search.envelope_reward = next.envelope_reward
-    search.strictness = next.strictness
+    search.costs.hidden = Hidden { old_trails, reward: next.envelope_reward }
+    search.costs.strictness = next.strictness
     search.min_kept = if next.envelope_reward == 0 { best.score.kept } else { 0 }
     best = search.anneal_from(routes_for(hunt, best.stops), next.hottest, changes / 2, edit rng)
   }

@@ -36,15 +36,11 @@ fn Search.has_stops_in_sight(self) -> Bool {
 fn Search.polish(self, take draft: Draft, changes: Int, edit rng: Rng) -> Draft {
   if draft.score.broken_rules > 0 or not @has_stops_in_sight() { return draft }
 
-  var search = Search {
-    ..self,
-    minds_sight: true,
-    span: Span(@hunt, draft),
-    min_kept: draft.score.kept,
-  }
+  var search = Search { ..self, span: Span(@hunt, draft), min_kept: draft.score.kept }
+  search.costs.sight = Sight.new(@hunt)
 
   for (hottest, strictness) in polishes {
-    search.strictness = strictness
+    search.costs.strictness = strictness
     draft = search.anneal_from(routes_for(@hunt, draft.stops), hottest, changes / 2, edit rng)
   }
 
