@@ -2,10 +2,12 @@
 // and grows less and less willing to keep a change for the worse.
 import random { Rng }
 import ./flaws { Route, Sight, TeamId }
-import ./grounds { PlaceId, Seconds }
+import ./grounds { PlaceId }
 import ./hunt { Hunt }
 import ./old_trail { OldTrail }
 import ./search/costs { Costs, Hidden, Score }
+import ./search/moves { Moves }
+import ./search/rehearsal { best_rehearsal }
 
 part search_repair, search_sight
 
@@ -43,114 +45,17 @@ const longer_try_fraction = 50  // Each has one in this many of the usual change
 type Search {
   hunt: read Hunt,
   costs: Costs,
-  choices: List<List<PlaceId>>,  // each team's possible stops
-  span: Span? = none,            // No change may move a team's finish out of this.
-  old_trails: [OldTrail] = [],   // one for each team, in a repair
-  min_kept: Int = 0,             // No change may leave fewer envelopes than this.
+  moves: Moves,
+  span: Span? = none,  // No change may move a team's finish out of this.
+  min_kept: Int = 0,   // No change may leave fewer envelopes than this.
 }
 
 fn Search.new(hunt: Hunt, aim: Int?, strictness: Int = 1) -> Search {
-  choices = hunt.teams.map(team => hunt.possible_stops(team))
-  var costs = Costs(hunt, choices)
+  moves = Moves(hunt)
+  var costs = Costs(hunt, moves.choices)
   costs.aim = aim
   costs.strictness = strictness
-  Search { hunt, costs, choices }
-}
-
-// Returns the route's stops with one random change. They never repeat, and there's at least one.
-fn Search.changed_stops(self, route: Route, edit rng: Rng) -> List<PlaceId> {
-  if not @old_trails.is_empty() and rng.below(5) == 0 {
-    if @partly_restored_stops(route, edit rng) is some(restored) { return restored }
-  }
-
-  var stops = route.stops
-  first = rng.below(stops.size)
-  second = rng.below(stops.size)
-  place = rng.choice(@choices[route.team]) else panic("every team has a possible stop")
-  is_new = not route.stops_at(place)
-  match rng.below(5) {
-    0 if is_new => stops.insert(rng.below(stops.size + 1), place)
-    1 if is_new => stops[first] = place
-    2 if stops.size > 1 => _ = stops.remove(first)
-    3 => stops[min(first, second)..=max(first, second)].reverse()
-    4 => {
-      moved = stops.remove(first)
-      stops.insert(second, moved)
-    }
-    else => stops.swap(first, second)
-  }
-
-  stops
-}
-
-// Whether the route's last stop is a slow one that takes it well past the aim. A search mustn't
-// begin with those. If every team had one, none could drop it without finishing far ahead.
-fn Search.overshoots(self, route: Route) -> Bool {
-  aim = @costs.aim else return false
-  last = route.stops.last() else return false
-  @hunt.places[last].extra_time is not none and route.finish > aim + aim / 10
-}
-
-// Random stops, just enough of them to reach the aim.
-fn Search.first_route(self, team: TeamId, edit rng: Rng) -> Route {
-  var stops = @choices[team]
-  rng.shuffle(edit stops)
-  aim = @costs.aim else return Route(@hunt, team, [stops[0]])
-  var route = Route(@hunt, team, [])
-  for stop in stops {
-    longer = Route(@hunt, team, route.stops + [stop])
-    if @overshoots(longer) { continue }
-    if longer.finish >= aim { return longer }
-    route = longer
-  }
-
-  if route.stops.is_empty() { Route(@hunt, team, [stops[0]]) } else { route }
-}
-
-// Adds a random stop that the team can get to without passing the cake, and where it meets nobody.
-fn Search.extended(self, route: Route, routes: [Route], edit rng: Rng) -> Route? {
-  from = route.stops.last() else @hunt.start
-  var places = @choices[route.team].filter(place => {
-    not route.stops_at(place) and not @hunt.grounds.passes(from, place, via: @hunt.cake)
-  })
-
-  while not places.is_empty() {
-    place = places.swap_remove(rng.below(places.size))
-    longer = Route(@hunt, route.team, route.stops + [place])
-    if @overshoots(longer) { continue }
-    if not routes.any(other => other.team != route.team and longer.meets(other, place, @hunt.gap)) {
-      return longer
-    }
-  }
-
-  none
-}
-
-// Plays the hunt through, always sending on the team with the shortest trail, until that fills the
-// time or has nowhere to go. Returns none if a team is left with no stop at all.
-fn Search.rehearse(self, edit rng: Rng) -> List<Route>? {
-  var routes = List.filled_by(@hunt.teams.size, team => Route(@hunt, team, []))
-  for team in 0..routes.size { routes[team] = try @extended(routes[team], routes, edit rng) }
-
-  loop {
-    team = routes.find_min_by(route => route.finish) else panic("a hunt has a team")
-    if routes[team].finish >= @hunt.length { return routes }
-    routes[team] = @extended(routes[team], routes, edit rng) else return routes
-  }
-}
-
-fn Search.best_rehearsal(self, count: Int, edit rng: Rng) -> List<Route>? {
-  var best: List<Route>? = none, lowest_cost = Int.max_value()
-  for _ in 0..count {
-    routes = @rehearse(edit rng) else continue
-    cost = @costs.total_score(routes).cost
-    if cost < lowest_cost {
-      best = routes
-      lowest_cost = cost
-    }
-  }
-
-  best
+  Search { hunt, costs, moves }
 }
 
 data Draft { stops: List<List<PlaceId>>, score: Score }
@@ -174,20 +79,15 @@ fn Draft.is_on_time(self, hunt: Hunt) -> Bool {
   @score.broken_rules == 0 and @finishes(hunt).all(finish => hunt.is_about_the_length(finish))
 }
 
-// The extra times of the teams' possible stops.
-fn Search.extra_times(self) -> List<Seconds> {
-  @choices.flat_map(stops => stops.filter_map(stop => @hunt.places[stop].extra_time))
-}
-
 // Hot enough for one team to add or drop the slowest stop, though that leaves it far from the
 // others for a while. It's none if no team can have a slow stop.
 fn Search.slow_stop_temperature(self) -> F64? {
-  longest = try @extra_times().max()
+  longest = try @moves.extra_times().max()
   first_temperature * F64(@costs.leg_time + longest) / F64(@costs.leg_time)
 }
 
 fn Search.anneal(self, changes: Int, edit rng: Rng, hottest: F64 = first_temperature) -> Draft {
-  routes = List.filled_by(@hunt.teams.size, team => @first_route(team, edit rng))
+  routes = List.filled_by(@hunt.teams.size, team => @moves.first_route(team, @costs.aim, edit rng))
   @anneal_from(routes, hottest, changes, edit rng)
 }
 
@@ -206,7 +106,7 @@ fn Search.anneal_from(
   for _ in 0..changes {
     temperature *= cooling
     team: TeamId = rng.below(routes.size)
-    changed = Route(@hunt, team, @changed_stops(routes[team], edit rng))
+    changed = Route(@hunt, team, @moves.changed_stops(routes[team], edit rng))
     if @span is some(span) and not span.has(changed.finish) { continue }
 
     before = @costs.score(routes[team], routes)
@@ -229,7 +129,7 @@ fn Search.anneal_from(
 // About when the last team would finish, if each had just one stop and no two had the same.
 fn Search.time_for_one_stop(self) -> Int {
   times = List.filled_by(@hunt.teams.size, team => {
-    finishes = @choices[team].map(stop => Route(@hunt, team, [stop]).finish).sorted()
+    finishes = @moves.choices[team].map(stop => Route(@hunt, team, [stop]).finish).sorted()
     finishes[min(@hunt.teams.size, finishes.size) - 1]
   })
 
@@ -268,7 +168,8 @@ fn find_ignoring_sight(hunt: Hunt, seed: Int, changes_per_team: Size) -> Draft {
 
   if not best.is_good_enough(hunt) {
     strict = Search(hunt, hunt.length, rehearsed_strictness)
-    if strict.best_rehearsal(changes_per_team / changes_per_rehearsal, edit rng) is some(routes) {
+    count = changes_per_team / changes_per_rehearsal
+    if best_rehearsal(hunt, strict.moves.choices, strict.costs, count, edit rng) is some(routes) {
       draft = strict.anneal_from(routes, rehearsed_temperature, changes, edit rng)
       if draft.score.is_better_than(best.score) { best = draft }
     }

@@ -5,6 +5,7 @@ import ./plan
 import ./plan_file
 import ./planner
 import ./samples { all_orders, garden, is_plan, yard, yard_with }
+import ./search/rehearsal { rehearse }
 
 fn finishes(hunt: Hunt, stops: [List<PlaceId>]) -> List<Int> {
   plan.make(hunt, stops).trails.map(trail => trail.finish())
@@ -178,7 +179,7 @@ test "a rehearsal gives each team a stop, and keeps every rule but the even fini
 ) {
   hunt = house_with_side_door(rooms, garden_spots: 15)
   var rng = random.new(seed)
-  routes = Search(hunt, hunt.length).rehearse(edit rng) else {
+  routes = rehearse(hunt, Moves(hunt).choices, edit rng) else {
     expect rooms < hunt.teams.size
     return
   }

@@ -20,92 +20,32 @@ const follow_ups = [
   FollowUp { envelope_reward: 0, strictness: 3, hottest: 1000.0 },
 ]
 
-// Makes `place` the stop at `index`, if the team can have such a stop. If the trail has it
-// elsewhere, the two stops change places.
-fn Search.put_stop(self, team: TeamId, edit stops: List<PlaceId>, index: Int, place: PlaceId) {
-  if not (0 <= index < stops.size and @choices[team].has(place)) { return }
-  if stops.find(place) is some(other) { stops.swap(index, other) } else { stops[index] = place }
-}
-
-// Brings back the team's old count of clues, and as much as it can of the old clues from `first` up
-// to `end`. Returns none if there are too few places for that count, or it leaves no stop.
-fn Search.restored_stops(
-  self,
-  route: Route,
-  first: Int,
-  end: Int,
-  edit rng: Rng,
-) -> List<PlaceId>? {
-  clues = @old_trails[route.team].clues
-  choices = @choices[route.team]
-  count = clues.size - 1
-  if count < 1 or count > choices.size { return none }
-
-  var stops = route.stops
-  stops.truncate(count)
-  while stops.size < count { stops.push_unique(choices[rng.below(choices.size)]) }
-
-  for index in first..end {
-    clue = clues[index] else continue
-    @put_stop(route.team, edit stops, index - 1, clue.from)
-    @put_stop(route.team, edit stops, index, clue.to)
-  }
-
-  stops
-}
-
-// Brings back one old clue, a run of them, or all of them.
-fn Search.partly_restored_stops(self, route: Route, edit rng: Rng) -> List<PlaceId>? {
-  count = @old_trails[route.team].clues.size
-  if count == 0 { return none }
-  if count != route.stops.size + 1 { return @restored_stops(route, 0, count, edit rng) }
-
-  first = rng.below(count)
-  @restored_stops(route, first, first + 1 + rng.below(rng.below(count - first) + 1), edit rng)
-}
-
-// The old trails, with random stops in place of those that are gone.
-fn Search.old_routes(self, edit rng: Rng) -> List<Route> {
-  List.filled_by(@hunt.teams.size, team => {
-    route = @first_route(team, edit rng)
-    stops = @restored_stops(route, 0, @old_trails[team].clues.size, edit rng) else return route
-    Route(@hunt, team, stops)
-  })
-}
-
 // Scores the stops afresh, so that drafts from searches with different aims can be compared.
 fn Search.draft(self, take stops: List<List<PlaceId>>) -> Draft {
   score = @costs.total_score(routes_for(@hunt, stops))
   Draft { stops, score }
 }
 
-// Takes away the stops with this much extra time or more, unless a team has no others.
-fn Search.lock_slow_stops(edit self, limit: Seconds) {
-  for edit stops in @choices {
-    quicker = stops.filter(stop => (@hunt.places[stop].extra_time else 0) < limit)
-    if not quicker.is_empty() { stops = quicker }
-  }
-}
-
 // Anneals the old trails. A team only leaves envelopes if its count of clues stays the same, so
 // this aims for the finish of one such team, whatever the hunt's length is now.
-fn Search.quick_try(self, changes: Int, edit rng: Rng) -> Draft {
+fn Search.quick_try(self, old_trails: [OldTrail], changes: Int, edit rng: Rng) -> Draft {
   var search = copy self
 
   // Bringing back a team's old clues brings back its slow stops too. It may be better for every
   // team to give those up, so half of the tries do without some of them.
-  extras = @extra_times()
+  extras = @moves.extra_times()
   if not extras.is_empty() and rng.below(2) == 0 {
-    search.lock_slow_stops(extras[rng.below(extras.size)])
+    search.moves.lock_slow_stops(extras[rng.below(extras.size)])
   }
 
-  keepers = search.old_routes(edit rng).filter(route => @costs.score(route, []).kept > 0)
+  keepers = search.moves.old_routes(search.costs.aim, edit rng)
+    .filter(route => @costs.score(route, []).kept > 0)
   if rng.choice(keepers) is some(route) { search.costs.aim = route.finish }
   reward = envelope_rewards[rng.below(envelope_rewards.size)]
-  search.costs.hidden = Hidden { old_trails: @old_trails, reward }
+  search.costs.hidden = Hidden { old_trails, reward }
   search.costs.strictness = 1 + rng.below(2)
 
-  routes = search.old_routes(edit rng)
+  routes = search.moves.old_routes(search.costs.aim, edit rng)
   @draft(
     search.anneal_from(routes, first_temperature, changes, edit rng, quick_last_temperature).stops
   )
@@ -123,11 +63,11 @@ pub fn repair_stops(
 
   var rng = random.new(seed)
   changes = changes_per_team * hunt.teams.size
-  var search = Search { ..Search(hunt, hunt.length), old_trails }
+  var search = Search { ..Search(hunt, hunt.length), moves: Moves(hunt, old_trails) }
   search.costs.hidden = Hidden { old_trails }
-  var best = search.quick_try(changes / quick_try_fraction, edit rng)
+  var best = search.quick_try(old_trails, changes / quick_try_fraction, edit rng)
   for _ in 1..quick_tries {
-    draft = search.quick_try(changes / quick_try_fraction, edit rng)
+    draft = search.quick_try(old_trails, changes / quick_try_fraction, edit rng)
     if draft.score.is_better_than(best.score) { best = draft }
   }
 

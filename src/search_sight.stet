@@ -28,7 +28,7 @@ fn Span.new(hunt: Hunt, draft: Draft) -> Span {
 fn Span.has(self, finish: Int) -> Bool { @earliest <= finish <= @latest }
 
 fn Search.has_stops_in_sight(self) -> Bool {
-  stops = Set.of(@choices.flat_map(own => own))
+  stops = Set.of(@moves.choices.flat_map(own => own))
   stops.any(stop => @hunt.grounds.seen_from(stop).any(other => stops.has(other)))
 }
 
