@@ -36,6 +36,11 @@ pub fn Route.new(hunt: Hunt, team: TeamId, take stops: List<PlaceId>) -> Route {
   Route { team, stops, finish, steps, step_at }
 }
 
+// `stops` has a list of stops for each team.
+pub fn routes_for(hunt: Hunt, stops: [List<PlaceId>]) -> List<Route> {
+  List.filled_by(stops.size, team => Route(hunt, team, stops[team]))
+}
+
 pub fn Route.stops_at(self, place: PlaceId) -> Bool { @step_at[place] is not none }
 
 fn Route.step_to(self, place: PlaceId) -> Step? { @steps[try @step_at[place]] }
@@ -178,7 +183,7 @@ pub fn Sight.sightings(self, hunt: Hunt, one: Route, routes: [Route]) -> Int {
 
 // `stops` has a list of stops for each team.
 pub fn find_all(hunt: Hunt, stops: [List<PlaceId>]) -> List<Flaw> {
-  routes = List.filled_by(stops.size, team => Route(hunt, team, stops[team]))
+  routes = routes_for(hunt, stops)
   var flaws = List<Flaw>()
   for team, route in routes {
     find_own(hunt, route, flaw => flaws.push(flaw))

@@ -6,6 +6,7 @@ import ./old_trail { OldTrail, is_as_saved }
 import ./plan { Plan, is_plan_for }
 import ./plan_file { SavedPlan }
 import ./search
+import ./search/repair { repair_stops }
 import ./times { stopwatch }
 import ./trail { has_stops }
 
@@ -146,7 +147,7 @@ pub fn repair_hunt(hunt: Hunt, saved: SavedPlan, seed: Int) -> Plan {
 
   check_each_team(hunt)
 
-  stops = search.repair_stops(hunt, old_trails, seed)
+  stops = repair_stops(hunt, old_trails, seed)
   check_the_rules(hunt, stops)
   make_keeping(hunt, old_trails, stops) catch e {
     panic("trails with no broken rule were refused: {e.name}")

@@ -1,11 +1,15 @@
+import ./flaws
 import ./grounds { Grounds, Seconds, Walk }
 import ./hunt { Place, Riddle }
 import ./hunt_file
+import ./old_trail { OldTrail }
 import ./plan
 import ./plan_file
 import ./planner
 import ./samples { all_orders, garden, is_plan, yard, yard_with }
+import ./search/moves { Moves }
 import ./search/rehearsal { rehearse }
+import ./search/repair { repair_stops }
 
 fn finishes(hunt: Hunt, stops: [List<PlaceId>]) -> List<Int> {
   plan.make(hunt, stops).trails.map(trail => trail.finish())
