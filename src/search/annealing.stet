@@ -36,14 +36,16 @@ pub fn Search.new(hunt: Hunt, old_trails: [OldTrail] = []) -> Search {
   Search { hunt, costs, moves }
 }
 
-pub fn Search.aiming_for(take self, aim: Int?) -> Search {
-  @costs.aim = aim
-  self
+pub fn Search.aiming_for(self, aim: Int?) -> Search {
+  var search = copy self
+  search.costs.aim = aim
+  search
 }
 
-pub fn Search.with_strictness(take self, strictness: Int) -> Search {
-  @costs.strictness = strictness
-  self
+pub fn Search.with_strictness(self, strictness: Int) -> Search {
+  var search = copy self
+  search.costs.strictness = strictness
+  search
 }
 
 // Scores the stops afresh, so that drafts from searches with different costs can be compared.

@@ -36,9 +36,9 @@ fn quick_try(search: Search, changes: Int, edit rng: Rng) -> Draft {
 
   keepers = quick.moves.old_routes(quick.costs.aim, edit rng)
     .filter(route => search.costs.score(route, []).kept > 0)
-  if rng.choice(keepers) is some(route) { quick = quick.aiming_for(route.finish) }
+  if rng.choice(keepers) is some(route) { quick.costs.aim = route.finish }
   quick = with_envelope_reward(quick, envelope_rewards[rng.below(envelope_rewards.size)])
-  quick = quick.with_strictness(1 + rng.below(2))
+  quick.costs.strictness = 1 + rng.below(2)
 
   routes = quick.moves.old_routes(quick.costs.aim, edit rng)
   draft = quick.anneal_from(
