@@ -208,3 +208,13 @@ pub fn Flaw.describe(self, hunt: Hunt) -> Text {
     :in_sight(teams, here, there, at) => "{teams.names(hunt)} can see each other at {stopwatch(at)}, from {hunt.name(here)} and {hunt.name(there)}."
   }
 }
+
+const max_flaws_listed = 8
+
+// A long list is cut short.
+pub fn describe_all(hunt: Hunt, found: [Flaw]) -> List<Text> {
+  var lines = found.first_items(max_flaws_listed).map(flaw => flaw.describe(hunt))
+  if found.size > lines.size { lines.push("And {found.size - lines.size} more like these.") }
+
+  lines
+}

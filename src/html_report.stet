@@ -2,11 +2,11 @@
 import markup
 import ./hunt { Hunt }
 import ./plan { Plan }
-import ./planner
 import ./plan_file { SavedPlan }
 import ./repair_walk { NewEnvelope, Visit }
 import ./setup { Envelope, Station }
 import ./times { stopwatch }
+import ./warnings
 import ./trail { Trail }
 
 const style: Html = embed "style.html"
@@ -108,7 +108,7 @@ pub fn render(made: Plan) -> Text {
     <li><p class="directions">{walk.last_directions(hunt)}</p></li>
     </ol>
     """
-  whole_page(made, planner.warnings(made), section, walk.envelopes())
+  whole_page(made, warnings.for_plan(made), section, walk.envelopes())
 }
 
 pub fn render_repair(made: Plan, saved: SavedPlan) -> Text {
@@ -121,5 +121,5 @@ pub fn render_repair(made: Plan, saved: SavedPlan) -> Text {
     <h2 class="page">Repair walk</h2>
     {instructions}<ol>{walk.visits.map(visit => visit_item(hunt, visit))}</ol>
     """
-  whole_page(made, planner.warnings(made, is_repair: true), section, walk.envelopes())
+  whole_page(made, warnings.for_repair(made), section, walk.envelopes())
 }

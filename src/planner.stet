@@ -1,4 +1,4 @@
-// Plans a hunt, and tells the parents what stands in the way or isn't as they wished.
+// Plans or repairs a hunt, or else tells the parents what stands in the way.
 import ./flaws { Flaw }
 import ./grounds { PlaceId }
 import ./hunt { Hunt }
@@ -7,21 +7,12 @@ import ./plan { Plan, is_plan_for }
 import ./plan_file { SavedPlan }
 import ./search
 import ./search/repair { repair_stops }
-import ./times { stopwatch }
 import ./trail { has_stops }
 
 // Each line is a sentence for the parents.
 pub data NoPlan { lines: List<Text> }
 
-const max_flaws_listed = 8
 const avoid_the_cake = "Add a quicker walk that avoids the cake, or move the cake."
-
-fn describe_flaws(hunt: Hunt, found: [Flaw]) -> List<Text> {
-  var lines = found.first_items(max_flaws_listed).map(flaw => flaw.describe(hunt))
-  if found.size > lines.size { lines.push("And {found.size - lines.size} more like these.") }
-
-  lines
-}
 
 fn check_each_team(hunt: Hunt) {
   var lines = List<Text>()
@@ -56,7 +47,7 @@ fn check_the_rules(hunt: Hunt, stops: [List<PlaceId>]) {
   broken = flaws.find_all(hunt, stops).filter(flaw => flaw.breaks_a_rule())
   if not broken.is_empty() {
     var lines: List<Text> = ["I found no trails that keep every rule. In my last try:"]
-    lines += describe_flaws(hunt, broken)
+    lines += flaws.describe_all(hunt, broken)
     lines += Set.of(broken.filter_map(flaw => remedy(flaw))).keys()
     lines.push("Another --seed may find trails.")
     fail NoPlan { lines }
@@ -152,75 +143,4 @@ pub fn repair_hunt(hunt: Hunt, saved: SavedPlan, seed: Int) -> Plan {
   make_keeping(hunt, old_trails, stops) catch e {
     panic("trails with no broken rule were refused: {e.name}")
   }
-}
-
-// There's a warning if any team is more than a tenth off the length that was asked for.
-// A repair puts the envelopes before the length, so the advice isn't for it.
-fn length_warning(made: Plan, is_repair: Bool = false) -> Text? {
-  wanted = made.hunt.length
-  finishes = made.trails.map(trail => trail.finish())
-  furthest = try finishes.max_by(finish => (finish - wanted).abs())
-  if made.hunt.is_about_the_length(furthest) { return none }
-
-  problem = "You asked for {stopwatch(wanted)}, but a team finishes at {stopwatch(furthest)}."
-  if furthest > wanted or is_repair { return problem }
-
-  "{problem} Another --seed, more places or easier riddles may help."
-}
-
-fn unused_place_warnings(made: Plan) -> List<Text> {
-  hunt = made.hunt
-  reachable = Set.of(hunt.teams.flat_map(team => hunt.possible_stops(team)))
-  var warnings = List<Text>()
-  for id, place in hunt.places {
-    if place.riddles.is_empty() or id == hunt.start { continue }
-    if made.trails.any(trail => trail.legs.any(leg => leg.to == id)) { continue }
-
-    if hunt.grounds.seen_from(hunt.cake).has(id) {
-      warnings.push("{place.name} isn't used, since the cake can be seen from it.")
-    } else if hunt.teams.all(team => place.best_level(team) is none) {
-      warnings.push("{place.name} isn't used, since no team can read its riddles.")
-    } else if not reachable.has(id) {
-      warnings.push("{place.name} isn't used, since the way to it passes the cake.")
-    }
-  }
-
-  warnings
-}
-
-// The first walk to a stop that goes through `lookout`.
-fn first_glimpse(made: Plan, lookout: PlaceId) -> Flaw? {
-  for team, trail in made.trails {
-    for leg in trail.legs_to_stops() {
-      if made.hunt.grounds.passes(leg.from, leg.to, via: lookout) {
-        return Flaw.glimpse(team, lookout, leg.to)
-      }
-    }
-  }
-
-  none
-}
-
-// Each place that could give the cake away is named, before the list that may be cut short.
-fn flaw_warnings(made: Plan) -> List<Text> {
-  hunt = made.hunt
-  stops = made.trails.map(trail => trail.legs_to_stops().map(leg => leg.to))
-  var lines = List<Text>(), unnamed = flaws.find_all(hunt, stops)
-  for lookout in hunt.grounds.seen_from(hunt.cake) {
-    if lookout == hunt.start {
-      lines.push("The cake can be seen from {hunt.name(lookout)}, where the teams start.")
-    } else if first_glimpse(made, lookout) is some(glimpse) {
-      lines.push(glimpse.describe(hunt))
-      unnamed.retain(flaw => flaw != glimpse)
-    }
-  }
-
-  lines + describe_flaws(hunt, unnamed)
-}
-
-pub fn warnings(made: Plan, is_repair: Bool = false) -> List<Text> {
-  var lines = List<Text>()
-  if length_warning(made, is_repair) is some(warning) { lines.push(warning) }
-
-  lines + unused_place_warnings(made) + flaw_warnings(made)
 }

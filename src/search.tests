@@ -5,11 +5,11 @@ import ./hunt_file
 import ./old_trail { OldTrail }
 import ./plan
 import ./plan_file
-import ./planner
 import ./samples { all_orders, garden, is_plan, yard, yard_with }
 import ./search/moves { Moves }
 import ./search/rehearsal { rehearse }
 import ./search/repair { repair_stops }
+import ./warnings
 
 fn finishes(hunt: Hunt, stops: [List<PlaceId>]) -> List<Int> {
   plan.make(hunt, stops).trails.map(trail => trail.finish())
@@ -507,7 +507,7 @@ test "in open ground, the teams get their half an hour, and the parents are warn
   hunt = hunt_file.read(park.file())
   stops = find_stops(hunt, each(1..=5))
   expect is_on_time(hunt, stops)
-  expect planner.warnings(plan.make(hunt, stops)).any(line => line.contains("can see each other"))
+  expect warnings.for_plan(plan.make(hunt, stops)).any(line => line.contains("can see each other"))
 }
 
 type ParkTeams = Int where 1 <= it <= 8

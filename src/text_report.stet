@@ -3,11 +3,11 @@ import unicode
 import unicode/wrapping
 import ./hunt { Hunt }
 import ./plan { Plan }
-import ./planner
 import ./plan_file { SavedPlan }
 import ./repair_walk { NewEnvelope, Repair }
 import ./setup { Envelope, Setup }
 import ./times { stopwatch }
+import ./warnings
 
 const page_width = 78
 
@@ -94,7 +94,7 @@ fn slips_section(hunt: Hunt, envelopes: [Envelope]) -> Text {
 pub fn render(made: Plan) -> Text {
   walk = setup.walk(made)
   heading(made.hunt.title, "=")
-    + warnings_section(planner.warnings(made))
+    + warnings_section(warnings.for_plan(made))
     + trails_section(made)
     + setup_section(made.hunt, walk)
     + slips_section(made.hunt, walk.envelopes())
@@ -103,7 +103,7 @@ pub fn render(made: Plan) -> Text {
 pub fn render_repair(made: Plan, saved: SavedPlan) -> Text {
   walk = repair_walk.walk(made, saved)
   heading(made.hunt.title, "=")
-    + warnings_section(planner.warnings(made, is_repair: true))
+    + warnings_section(warnings.for_repair(made))
     + trails_section(made)
     + repair_section(made.hunt, walk)
     + slips_section(made.hunt, walk.envelopes())
