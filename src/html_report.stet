@@ -1,13 +1,6 @@
 // The printout as a web page, with slips in large type that aren't split between sheets.
 import markup
-import ./hunt { Hunt }
-import ./plan { Plan }
-import ./plan_file { SavedPlan }
-import ./repair_walk { NewEnvelope, Visit }
-import ./setup { Envelope, Station }
-import ./times { stopwatch }
-import ./warnings
-import ./trail { Trail }
+import ./printout { Printout, Slip, Step, Task, Timetable, Walk, times_note }
 
 const style: Html = embed "style.html"
 
@@ -19,107 +12,81 @@ fn warnings_section(warnings: [Text]) -> Html {
   "<h2>Good to know</h2>\n<ul>{items}</ul>"
 }
 
-fn trail_table(hunt: Hunt, trail: Trail) -> Html {
+fn trail_table(timetable: Timetable) -> Html {
   var rows = List<Html>()
-  for leg in trail.legs {
-    time = stopwatch(leg.arrives)
-    rows.push("<tr><td class='time'>{time}</td><td>{hunt.name_on_trail(leg.to)}</td></tr>\n")
+  for arrival in timetable.arrivals {
+    rows.push("<tr><td class='time'>{arrival.time}</td><td>{arrival.place}</td></tr>\n")
   }
 
   """
     <div class="trail">
-    <h3>{trail.team.name}: {trail.legs.size} clues, reading level {trail.team.level}</h3>
+    <h3>{timetable.heading}</h3>
     <table>{rows}</table>
     </div>
     """
 }
 
-fn station_item(hunt: Hunt, station: Station) -> Html {
-  var items = List<Html>()
-  for envelope in station.envelopes {
-    answer = hunt.name(envelope.leg.to)
-    riddle = envelope.leg.riddle.lines.join(" / ")
-    items.push("<li>{envelope.label()} leads to {answer}: <i>{riddle}</i></li>\n")
-  }
-
-  "<li class='station'><p class='directions'>{station.directions(hunt)}</p>\n<ul>{items}</ul></li>"
+fn task_item(task: Task) -> Html {
+  lines = task.riddle else return "<li>{task.text}</li>\n"
+  "<li>{task.text}: <i>{lines.join(" / ")}</i></li>\n"
 }
 
-fn visit_item(hunt: Hunt, visit: Visit) -> Html {
-  var items = List<Html>()
-  for envelope in visit.take_out { items.push("<li>Take out {envelope.label}</li>\n") }
-  for NewEnvelope { envelope, .. } in visit.add {
-    answer = hunt.name(envelope.leg.to)
-    riddle = envelope.leg.riddle.lines.join(" / ")
-    items.push("<li>Add {envelope.label()}, which leads to {answer}: <i>{riddle}</i></li>\n")
-  }
-
-  "<li class='station'><p class='directions'>{visit.directions}</p>\n<ul>{items}</ul></li>"
+fn step_item(step: Step) -> Html {
+  items = step.tasks.map(task => task_item(task))
+  "<li class='station'><p class='directions'>{step.directions}</p>\n<ul>{items}</ul></li>"
 }
 
-fn slip(hunt: Hunt, envelope: Envelope) -> Html {
+fn walk_section(walk: Walk) -> Html {
+  var instructions = List<Html>()
+  for line in walk.instructions { instructions.push("<p>{line}</p>\n") }
+
+  var items = walk.steps.map(step => step_item(step))
+  if walk.last_directions is some(last) {
+    items.push("\n<li><p class=\"directions\">{last}</p></li>\n")
+  }
+
+  """
+    <h2 class="page">{walk.heading}</h2>
+    {instructions}<ol>{items}</ol>
+    """
+}
+
+fn slip_box(slip: Slip) -> Html {
   var lines = List<Html>()
-  for line in envelope.leg.riddle.lines { lines.push("<div>{line}</div>") }
+  for line in slip.riddle { lines.push("<div>{line}</div>") }
 
   """
     <div class="slip">
-    <h3>{envelope.label()}</h3>
+    <h3>{slip.label}</h3>
     <div class="riddle">{lines}</div>
-    <footer>{envelope.footer(hunt)}</footer>
+    <footer>{slip.footer}</footer>
     </div>
     """
 }
 
-fn slips_section(hunt: Hunt, envelopes: [Envelope]) -> Html {
-  if envelopes.is_empty() { return "" }
+fn slips_section(slips: [Slip]) -> Html {
+  if slips.is_empty() { return "" }
 
   """
     <h2 class="page">Clue slips</h2>
-    {envelopes.map(envelope => slip(hunt, envelope))}
+    {slips.map(slip => slip_box(slip))}
     """
 }
 
-fn whole_page(made: Plan, warnings: [Text], walk_section: Html, envelopes: [Envelope]) -> Text {
-  hunt = made.hunt
+pub fn render(printout: Printout) -> Text {
   page: Html = """
     <!doctype html>
     <meta charset="utf-8">
-    <title>{hunt.title}</title>
+    <title>{printout.title}</title>
     {style}
-    <h1>{hunt.title}</h1>
-    {warnings_section(warnings)}
+    <h1>{printout.title}</h1>
+    {warnings_section(printout.warnings)}
     <h2>Trails</h2>
-    <p>The times say when each team should arrive, in minutes and seconds.</p>
-    <div class="trails">{made.trails.map(trail => trail_table(hunt, trail))}</div>
-    {walk_section}
-    {slips_section(hunt, envelopes)}
+    <p>{times_note}</p>
+    <div class="trails">{printout.timetables.map(timetable => trail_table(timetable))}</div>
+    {walk_section(printout.walk)}
+    {slips_section(printout.slips)}
 
     """
   page.text()
-}
-
-pub fn render(made: Plan) -> Text {
-  hunt = made.hunt
-  walk = setup.walk(made)
-  section: Html = """
-    <h2 class="page">Setup walk</h2>
-    <p>{walk.instructions()}</p>
-    <ol>{walk.stations.map(station => station_item(hunt, station))}
-    <li><p class="directions">{walk.last_directions(hunt)}</p></li>
-    </ol>
-    """
-  whole_page(made, warnings.for_plan(made), section, walk.envelopes())
-}
-
-pub fn render_repair(made: Plan, saved: SavedPlan) -> Text {
-  hunt = made.hunt
-  walk = repair_walk.walk(made, saved)
-  var instructions = List<Html>()
-  for line in walk.instructions(hunt) { instructions.push("<p>{line}</p>\n") }
-
-  section: Html = """
-    <h2 class="page">Repair walk</h2>
-    {instructions}<ol>{walk.visits.map(visit => visit_item(hunt, visit))}</ol>
-    """
-  whole_page(made, warnings.for_repair(made), section, walk.envelopes())
 }

@@ -1,8 +1,11 @@
+import ./hunt { Hunt }
 import ./plan
 import ./plan_file
 import ./samples { pond, shed, swing, yard, yard_with }
 
-fn page(hunt: Hunt) -> Text { render(plan.make(hunt, [[swing, shed], [pond, swing]])) }
+fn page(hunt: Hunt) -> Text {
+  render(printout.for_plan(plan.make(hunt, [[swing, shed], [pond, swing]])))
+}
 
 test "the page has the warnings, the trails, the walk and the slips" {
   text = page(yard())
@@ -118,7 +121,8 @@ test "what the parents write is shown as text, and never as markup" {
 // The page for the yard's usual trails, when the saved plan had `saved_text` in place of `text`.
 fn repair_page(text: Str, saved_text: Str) -> Text {
   made = plan.make(yard(), [[swing, shed], [pond, swing]])
-  render_repair(made, plan_file.read(plan_file.write(made).replace(text, saved_text), made.hunt))
+  saved = plan_file.read(plan_file.write(made).replace(text, saved_text), made.hunt)
+  render(printout.for_repair(made, saved))
 }
 
 test "a repair's page has the repair walk, and only the new slips" {

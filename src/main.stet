@@ -3,11 +3,13 @@
 import cli
 import io
 import ./html_report
+import ./hunt { Hunt }
 import ./hunt_file
 import ./outline { Mistake }
 import ./plan { Plan }
-import ./plan_file
+import ./plan_file { SavedPlan }
 import ./planner { NoPlan }
+import ./printout
 import ./text_report
 
 const example: Str = embed "../examples/garden.txt"
@@ -54,39 +56,40 @@ fn save(file: cli.File, made: Plan) {
   io.save_new(file.path(), plan_file.write(made)) catch e { fail not_saved(file, e) }
 }
 
-fn planned(file: cli.File, options: Options) -> Text {
-  hunt = hunt_file.read(io.read_text(file.path())) catch Mistake(e) { fail bad_file(file, e) }
-  if options.save is some(target) { check_name_is_free(target) }
-
-  made = planner.plan_hunt(hunt, options.seed)
-  if options.save is some(target) { save(target, made) }
-
-  if options.html { html_report.render(made) } else { text_report.render(made) }
+fn read_hunt(file: cli.File) -> Hunt {
+  hunt_file.read(io.read_text(file.path())) catch Mistake(e) { fail bad_file(file, e) }
 }
 
-fn repaired(file: cli.File, plan: cli.File, options: Options) -> Text {
-  hunt = hunt_file.read(io.read_text(file.path())) catch Mistake(e) { fail bad_file(file, e) }
-  saved = plan_file.read(io.read_text(plan.path()), hunt) catch Mistake(e) {
-    fail bad_file(plan, e)
-  }
-
-  if options.save is some(target) { check_name_is_free(target) }
-
-  made = planner.repair_hunt(hunt, saved, options.seed)
-  if options.save is some(target) { save(target, made) }
-
-  if options.html {
-    html_report.render_repair(made, saved)
-  } else {
-    text_report.render_repair(made, saved)
-  }
+fn read_saved_plan(file: cli.File, hunt: Hunt) -> SavedPlan {
+  plan_file.read(io.read_text(file.path()), hunt) catch Mistake(e) { fail bad_file(file, e) }
 }
 
-fn printout(command: Command) -> Text {
+// Plans the hunt, or repairs it if there's a saved plan, and returns what to print.
+fn plan_or_repair(file: cli.File, saved_file: cli.File?, options: Options) -> Text {
+  hunt = read_hunt(file)
+  saved: SavedPlan? = if saved_file is some(name) { read_saved_plan(name, hunt) } else { none }
+  if options.save is some(target) { check_name_is_free(target) }
+
+  made = match saved {
+    none => planner.plan_hunt(hunt, options.seed)
+    some(hidden) => planner.repair_hunt(hunt, hidden, options.seed)
+  }
+
+  if options.save is some(target) { save(target, made) }
+
+  pages = match saved {
+    none => printout.for_plan(made)
+    some(hidden) => printout.for_repair(made, hidden)
+  }
+
+  if options.html { html_report.render(pages) } else { text_report.render(pages) }
+}
+
+fn output_of(command: Command) -> Text {
   match command {
     :example => example
-    :plan(file, options) => planned(file, options)
-    :repair(file, plan, options) => repaired(file, plan, options)
+    :plan(file, options) => plan_or_repair(file, none, options)
+    :repair(file, plan, options) => plan_or_repair(file, plan, options)
   }
 }
 
@@ -105,7 +108,7 @@ fn print(text: Str) -> u8 {
 
 fn main() -> u8 {
   command = cli.read<Command>("hunt") catch e { return cli.report(e) }
-  text = printout(command) catch e {
+  text = output_of(command) catch e {
     return match e {
       io.Error(failure) => report_error(2, failure.unquoted())
       BadFile(bad) => report_error(2, bad.message)

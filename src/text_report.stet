@@ -1,13 +1,7 @@
 // The printout as plain text.
 import unicode
 import unicode/wrapping
-import ./hunt { Hunt }
-import ./plan { Plan }
-import ./plan_file { SavedPlan }
-import ./repair_walk { NewEnvelope, Repair }
-import ./setup { Envelope, Setup }
-import ./times { stopwatch }
-import ./warnings
+import ./printout { Printout, Slip, Task, Timetable, Walk, times_note }
 
 const page_width = 78
 
@@ -31,80 +25,52 @@ fn warnings_section(warnings: [Text]) -> Text {
   "\n" + heading("Good to know", "-") + warnings.map(warning => hanging("- ", warning)).join("")
 }
 
-fn trails_section(made: Plan) -> Text {
-  var text = "\n" + heading("Trails", "-")
-  text += "The times say when each team should arrive, in minutes and seconds.\n"
-  for trail in made.trails {
-    text += "\n{trail.team.name}: {trail.legs.size} clues, reading level {trail.team.level}\n"
-    for leg in trail.legs {
-      text += "{stopwatch(leg.arrives).pad_start(8)}  {made.hunt.name_on_trail(leg.to)}\n"
-    }
+fn trails_section(timetables: [Timetable]) -> Text {
+  var text = "\n" + heading("Trails", "-") + "{times_note}\n"
+  for timetable in timetables {
+    text += "\n{timetable.heading}\n"
+    for arrival in timetable.arrivals { text += "{arrival.time.pad_start(8)}  {arrival.place}\n" }
   }
 
   text
 }
 
-fn envelope_item(task: Str, envelope: Envelope) -> Text {
-  hanging("   [ ] ", task)
-    + envelope.leg.riddle.lines.map(line => hanging("         ", line)).join("")
+fn task_item(task: Task) -> Text {
+  lines = task.riddle else return hanging("   [ ] ", task.text)
+  hanging("   [ ] ", "{task.text}:") + lines.map(line => hanging("         ", line)).join("")
 }
 
-fn setup_section(hunt: Hunt, walk: Setup) -> Text {
-  var text = "\n" + heading("Setup walk", "-") + hanging("", walk.instructions())
-  for index, station in walk.stations {
-    text += "\n" + hanging("{index + 1}. ", station.directions(hunt))
-    for envelope in station.envelopes {
-      text += envelope_item("{envelope.label()} leads to {hunt.name(envelope.leg.to)}:", envelope)
-    }
+fn walk_section(walk: Walk) -> Text {
+  var text = "\n" + heading(walk.heading, "-")
+  for line in walk.instructions { text += hanging("", line) }
+  for index, step in walk.steps {
+    text += "\n" + hanging("{index + 1}. ", step.directions)
+    for task in step.tasks { text += task_item(task) }
   }
 
-  text + "\n" + hanging("{walk.stations.size + 1}. ", walk.last_directions(hunt))
-}
-
-fn repair_section(hunt: Hunt, walk: Repair) -> Text {
-  var text = "\n" + heading("Repair walk", "-")
-  for line in walk.instructions(hunt) { text += hanging("", line) }
-  for index, visit in walk.visits {
-    text += "\n" + hanging("{index + 1}. ", visit.directions)
-    for envelope in visit.take_out { text += hanging("   [ ] ", "Take out {envelope.label}") }
-    for NewEnvelope { envelope, .. } in visit.add {
-      answer = hunt.name(envelope.leg.to)
-      text += envelope_item("Add {envelope.label()}, which leads to {answer}:", envelope)
-    }
-  }
+  if walk.last_directions is some(last) { text += "\n" + hanging("{walk.steps.size + 1}. ", last) }
 
   text
 }
 
-// The slips are in the order of the walk, so that the next one is always on top of the pile.
-fn slips_section(hunt: Hunt, envelopes: [Envelope]) -> Text {
-  if envelopes.is_empty() { return "" }
+fn slips_section(slips: [Slip]) -> Text {
+  if slips.is_empty() { return "" }
 
   cut_line = "- ".repeat(page_width / 2).trim_end() + "\n"
   var text = "\n" + heading("Clue slips", "-") + "\n" + cut_line
-  for envelope in envelopes {
-    text += hanging("  ", envelope.label()) + "\n"
-    for line in envelope.leg.riddle.lines { text += hanging("      ", line) }
-    text += "\n" + hanging("  ", "({envelope.footer(hunt)})") + cut_line
+  for slip in slips {
+    text += hanging("  ", slip.label) + "\n"
+    for line in slip.riddle { text += hanging("      ", line) }
+    text += "\n" + hanging("  ", "({slip.footer})") + cut_line
   }
 
   text
 }
 
-pub fn render(made: Plan) -> Text {
-  walk = setup.walk(made)
-  heading(made.hunt.title, "=")
-    + warnings_section(warnings.for_plan(made))
-    + trails_section(made)
-    + setup_section(made.hunt, walk)
-    + slips_section(made.hunt, walk.envelopes())
-}
-
-pub fn render_repair(made: Plan, saved: SavedPlan) -> Text {
-  walk = repair_walk.walk(made, saved)
-  heading(made.hunt.title, "=")
-    + warnings_section(warnings.for_repair(made))
-    + trails_section(made)
-    + repair_section(made.hunt, walk)
-    + slips_section(made.hunt, walk.envelopes())
+pub fn render(printout: Printout) -> Text {
+  heading(printout.title, "=")
+    + warnings_section(printout.warnings)
+    + trails_section(printout.timetables)
+    + walk_section(printout.walk)
+    + slips_section(printout.slips)
 }

@@ -1,11 +1,11 @@
-import ./plan
+import ./plan { Plan }
 import ./plan_file
 import ./samples { pond, shed, swing, yard }
 
 fn yard_plan() -> Plan { plan.make(yard(), [[swing, shed], [pond, swing]]) }
 
 test "the printout begins with the warnings and the trails" {
-  expect render(yard_plan()).starts_with("""
+  expect render(printout.for_plan(yard_plan())).starts_with("""
     Yard
     ====
 
@@ -44,8 +44,7 @@ test "wrapping loses no word, however long the text or the word" (sizes: List<Wo
 }
 
 test "the setup walk says what goes in every envelope" {
-  made = yard_plan()
-  expect setup_section(made.hunt, setup.walk(made)) == """
+  expect walk_section(printout.for_plan(yard_plan()).walk) == """
 
     Setup walk
     ----------
@@ -80,8 +79,7 @@ test "the setup walk says what goes in every envelope" {
 }
 
 test "the slips are in the order of the walk, and don't give their answers" {
-  made = yard_plan()
-  slips = slips_section(made.hunt, setup.walk(made).envelopes()).split_text("- ".repeat(38) + "-\n")
+  slips = slips_section(printout.for_plan(yard_plan()).slips).split_text("- ".repeat(38) + "-\n")
   expect slips[1..] == [
     "  Red, clue 1 of 3\n\n      Up I go,\n      down I go\n\n  (hand out at the start)\n",
     "  Blue, clue 1 of 3\n\n      Frogs call me home\n\n  (hand out at the start)\n",
@@ -94,13 +92,13 @@ test "the slips are in the order of the walk, and don't give their answers" {
 }
 
 fn repair_printout(made: Plan, saved: Str) -> Text {
-  render_repair(made, plan_file.read(saved, made.hunt))
+  render(printout.for_repair(made, plan_file.read(saved, made.hunt)))
 }
 
 test "a repair with nothing to do ends with its counts, and has no slips" {
   made = yard_plan()
   expect repair_printout(made, plan_file.write(made))
-    == render(made).cut_text("Setup walk").0
+    == render(printout.for_plan(made)).cut_text("Setup walk").0
       + "Repair walk\n-----------\nEnvelopes to leave: 6. To take out: 0. To add: 0.\n"
 }
 
