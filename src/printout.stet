@@ -1,9 +1,10 @@
 // What the printout says, for a plan or a repair. text_report.stet and html_report.stet lay it out.
+import ./envelope { Envelope }
 import ./hunt { Hunt }
 import ./plan { Plan }
 import ./plan_file { SavedPlan }
 import ./repair_walk { Visit }
-import ./setup { Envelope, Station }
+import ./setup { Station }
 import ./times { stopwatch }
 import ./trail { Trail }
 import ./warnings
@@ -46,7 +47,7 @@ fn timetable(hunt: Hunt, trail: Trail) -> Timetable {
 }
 
 fn slip(hunt: Hunt, envelope: Envelope) -> Slip {
-  Slip { label: envelope.label(), riddle: envelope.leg.riddle.lines, footer: envelope.footer(hunt) }
+  Slip { label: envelope.label(), riddle: envelope.riddle, footer: envelope.footer(hunt) }
 }
 
 fn Printout.new(
@@ -64,23 +65,19 @@ fn Printout.new(
   }
 }
 
-fn hiding_task(hunt: Hunt, subject: Str, envelope: Envelope) -> Task {
-  Task {
-    text: "{subject} leads to {hunt.name(envelope.leg.to)}",
-    riddle: envelope.leg.riddle.lines,
-  }
+fn hiding_task(subject: Str, envelope: Envelope) -> Task {
+  Task { text: "{subject} leads to {envelope.answer}", riddle: envelope.riddle }
 }
 
 fn setup_step(hunt: Hunt, station: Station) -> Step {
-  tasks = station.envelopes.map(envelope => hiding_task(hunt, envelope.label(), envelope))
+  tasks = station.envelopes.map(envelope => hiding_task(envelope.label(), envelope))
   Step { directions: station.directions(hunt), tasks }
 }
 
-fn repair_step(hunt: Hunt, visit: Visit) -> Step {
-  take_out = visit.take_out.map(each => Task { text: "Take out {each.label}" })
-  add = visit.add.map(
-    each => hiding_task(hunt, "Add {each.envelope.label()}, which", each.envelope)
-  )
+fn repair_step(saved: SavedPlan, visit: Visit) -> Step {
+  take_out =
+    visit.take_out.map(envelope => Task { text: "Take out {envelope.label_as_saved(saved)}" })
+  add = visit.add.map(envelope => hiding_task("Add {envelope.label()}, which", envelope))
   Step { directions: visit.directions, tasks: take_out + add }
 }
 
@@ -101,7 +98,7 @@ pub fn for_repair(made: Plan, saved: SavedPlan) -> Printout {
   walk = Walk {
     heading: "Repair walk",
     instructions: repair.instructions(made.hunt),
-    steps: repair.visits.map(visit => repair_step(made.hunt, visit)),
+    steps: repair.visits.map(visit => repair_step(saved, visit)),
     last_directions: none,
   }
 

@@ -10,10 +10,11 @@ fn saved_yard() -> Text { plan_file.write(yard_plan()) }
 fn repair(made: Plan, saved: Str) -> Repair { walk(made, plan_file.read(saved, made.hunt)) }
 
 fn steps(made: Plan, saved: Str) -> List<Text> {
-  repair(made, saved).visits.flat_map(visit => {
+  hidden = plan_file.read(saved, made.hunt)
+  walk(made, hidden).visits.flat_map(visit => {
     [visit.directions]
-      + visit.take_out.map(each => "- {each.label}")
-      + visit.add.map(each => "+ {each.envelope.label()}")
+      + visit.take_out.map(each => "- {each.label_as_saved(hidden)}")
+      + visit.add.map(each => "+ {each.label()}")
   })
 }
 
@@ -56,7 +57,7 @@ test "the cake's place comes after the others, and then those that are no longer
     "Barn (no longer listed):",
     "Moat (no longer listed):",
   ]
-  expect done.visits[0].take_out.map(each => each.label)
+  expect done.visits[0].take_out.map(each => each.label_as_saved(plan_file.read(saved, yard())))
     == ["Gold, clue 1 of 5", "Pink, clue 1 of 4", "Pink, clue 4 of 4"]
   expect done.instructions(yard())
     == ["Envelopes to leave: 4. To take out: 11. To add: 2.", "Move the cake from Attic to Cake."]

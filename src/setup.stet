@@ -1,12 +1,9 @@
 // The parents' walk before the party, from the start to the cake, by every place with an envelope.
+import ./envelope { Envelope, have_no_double, is_called, is_for_leg, is_needed, needed_envelopes }
 import ./grounds { Grounds, PlaceId }
 import ./hunt { Hunt }
 import ./plan { Plan }
 import ./times { stopwatch }
-import ./trail { Leg, Trail }
-
-// It's hidden at `leg.from`, and holds `leg.riddle`. A team's first clue is number 1.
-pub data Envelope { team: Text, number: Int, clue_count: Int, leg: Leg }
 
 pub data Station {
   place: PlaceId,
@@ -22,64 +19,6 @@ pub fn Setup.walking_time(self) -> Int {
 
 // In the order of the walk.
 pub fn Setup.envelopes(self) -> List<Envelope> { @stations.flat_map(station => station.envelopes) }
-
-// The envelope holds the trail's clue at `index`, and its label says so.
-spec fn is_clue(envelope: Envelope, trail: Trail, index: Int) -> Bool {
-  0 <= index < trail.legs.size
-    and envelope.team == trail.team.name
-    and envelope.leg == trail.legs[index]
-    and envelope.number == index + 1
-    and envelope.clue_count == trail.legs.size
-}
-
-spec fn holds_clue(envelopes: [Envelope], trail: Trail, index: Int) -> Bool {
-  any envelope in envelopes { is_clue(envelope, trail, index) }
-}
-
-spec fn is_a_clue_of(envelope: Envelope, trails: [Trail]) -> Bool {
-  any trail in trails { is_clue(envelope, trail, envelope.number - 1) }
-}
-
-// No two are for the same team at the same place.
-spec fn have_no_double(envelopes: [Envelope]) -> Bool {
-  every j, later in envelopes {
-    every i in 0..j {
-      envelopes[i].team != later.team or envelopes[i].leg.from != later.leg.from
-    }
-  }
-}
-
-pub fn envelopes_of(trails: [Trail]) -> List<Envelope> {
-  proved require trails.all_distinct(trail => trail.team.name)
-  proved require every trail in trails { trail.legs.all_distinct(leg => leg.from) }
-
-  claim every trail in trails {
-    every index in 0..trail.legs.size { holds_clue(result, trail, index) }
-  }
-
-  claim every envelope in result { is_a_clue_of(envelope, trails) }
-  claim have_no_double(result)
-  claim result.size == trails.sum(trail => trail.legs.size)
-
-  var envelopes = List<Envelope>()
-  for at, trail in trails {
-    // The teams still to come have no envelope yet, so theirs can't double an earlier one.
-    invariant every envelope in envelopes {
-      every later in at..trails.size { envelope.team != trails[later].team.name }
-    }
-
-    for index, leg in trail.legs {
-      envelopes.push(Envelope {
-        team: trail.team.name,
-        number: index + 1,
-        clue_count: trail.legs.size,
-        leg,
-      })
-    }
-  }
-
-  envelopes
-}
 
 // Puts the places in an order that's quick to walk from `first` to `last`, if not the quickest.
 pub fn tour(grounds: Grounds, first: PlaceId, places: [PlaceId], last: PlaceId) -> List<PlaceId> {
@@ -116,7 +55,9 @@ fn find_detour(grounds: Grounds, way: [PlaceId], last: PlaceId) -> (Int, Int)? {
 fn stations_for(hunt: Hunt, envelopes: [Envelope]) -> List<Station> {
   // The walk takes each envelope to its place, and comes to no place twice or for nothing.
   claim every envelope in envelopes {
-    result.any(station => station.place == envelope.leg.from and station.envelopes.has(envelope))
+    any station in result {
+      is_called(hunt, station.place, envelope.place) and station.envelopes.has(envelope)
+    }
   }
 
   claim every j, station in result {
@@ -127,7 +68,8 @@ fn stations_for(hunt: Hunt, envelopes: [Envelope]) -> List<Station> {
 
   // Each place gets the envelopes that belong there, and no others.
   claim every station in result {
-    station.envelopes == envelopes.filter(envelope => envelope.leg.from == station.place)
+    station.envelopes
+      == envelopes.filter(envelope => is_called(hunt, station.place, envelope.place))
   }
 
   claim if have_no_double(envelopes) {
@@ -135,12 +77,14 @@ fn stations_for(hunt: Hunt, envelopes: [Envelope]) -> List<Station> {
   }
 
   // The start is one of these, and comes first, since it's the nearest to itself.
-  places = Set.of(envelopes.map(envelope => envelope.leg.from)).keys()
+  names = Set.of(envelopes.map(envelope => envelope.place)).keys()
+  places =
+    names.map(name => hunt.find_place(name) else panic("a plan's envelopes are in its places"))
   way = tour(hunt.grounds, hunt.start, places, hunt.cake)
   List.filled_by(way.size, index => Station {
     place: way[index],
     walk_seconds: hunt.grounds.seconds(way[max(index - 1, 0)], way[index]),
-    envelopes: envelopes.filter(envelope => envelope.leg.from == way[index]),
+    envelopes: envelopes.filter(envelope => envelope.place == hunt.name(way[index])),
   })
 }
 
@@ -149,7 +93,8 @@ pub fn walk(made: Plan) -> Setup {
   claim every trail in made.trails {
     every index, leg in trail.legs {
       any station in result.stations {
-        station.place == leg.from and holds_clue(station.envelopes, trail, index)
+        station.place == leg.from
+          and any envelope in station.envelopes { is_for_leg(envelope, made.hunt, trail, index) }
       }
     }
   }
@@ -157,7 +102,7 @@ pub fn walk(made: Plan) -> Setup {
   // There's no stray envelope. Each is one of those clues, in its own place and rightly labeled.
   claim every station in result.stations {
     every envelope in station.envelopes {
-      envelope.leg.from == station.place and is_a_clue_of(envelope, made.trails)
+      is_called(made.hunt, station.place, envelope.place) and is_needed(envelope, made)
     }
   }
 
@@ -173,22 +118,11 @@ pub fn walk(made: Plan) -> Setup {
   }
 
   hunt = made.hunt
-  envelopes = envelopes_of(made.trails)
+  envelopes = needed_envelopes(made)
   stations = stations_for(hunt, envelopes)
-  prove every envelope in envelopes { envelope.leg.from != hunt.cake }
+  prove every envelope in envelopes { not is_called(hunt, hunt.cake, envelope.place) }
   last = stations[stations.size - 1].place
   Setup { stations, seconds_to_cake: hunt.grounds.seconds(last, hunt.cake) }
-}
-
-pub fn label(team: Str, number: Int, clue_count: Int) -> Text {
-  "{team}, clue {number} of {clue_count}"
-}
-
-pub fn Envelope.label(self) -> Text { label(@team, @number, @clue_count) }
-
-// Children read this too, so it names where the slip is found, and never where it leads.
-pub fn Envelope.footer(self, hunt: Hunt) -> Text {
-  if @leg.from == hunt.start { "hand out at the start" } else { "hidden at {hunt.name(@leg.from)}" }
 }
 
 pub fn Setup.instructions(self) -> Text {

@@ -27,8 +27,16 @@ test "every clue is hidden once, at the stop before the one that it leads to" {
   for trail in made.trails {
     for index, leg in trail.legs {
       station = stations.first_where(each => each.place == leg.from) else panic("not on the walk")
-      expect station.envelopes.filter(each => each.team == trail.team.name)
-        == [Envelope { team: trail.team.name, number: index + 1, clue_count: trail.legs.size, leg }]
+      expect station.envelopes.filter(each => each.team == trail.team.name) == [
+        Envelope {
+          team: trail.team.name,
+          number: index + 1,
+          clue_count: trail.legs.size,
+          place: hunt.name(leg.from),
+          answer: hunt.name(leg.to),
+          riddle: leg.riddle.lines,
+        },
+      ]
     }
   }
 }

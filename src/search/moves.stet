@@ -88,9 +88,9 @@ fn Moves.put_stop(self, team: TeamId, edit stops: List<PlaceId>, index: Int, pla
 // Brings back the team's old count of clues, and as much as it can of the old clues from `first` up
 // to `end`. Returns none if there are too few places for that count, or it leaves no stop.
 fn Moves.restored_stops(self, route: Route, first: Int, end: Int, edit rng: Rng) -> List<PlaceId>? {
-  clues = @old_trails[route.team].clues
+  envelopes = @old_trails[route.team].envelopes
   choices = @choices[route.team]
-  count = clues.size - 1
+  count = envelopes.size - 1
   if count < 1 or count > choices.size { return none }
 
   var stops = route.stops
@@ -98,9 +98,9 @@ fn Moves.restored_stops(self, route: Route, first: Int, end: Int, edit rng: Rng)
   while stops.size < count { stops.push_unique(choices[rng.below(choices.size)]) }
 
   for index in first..end {
-    clue = clues[index] else continue
-    @put_stop(route.team, edit stops, index - 1, clue.from)
-    @put_stop(route.team, edit stops, index, clue.to)
+    envelope = envelopes[index] else continue
+    @put_stop(route.team, edit stops, index - 1, envelope.from)
+    @put_stop(route.team, edit stops, index, envelope.to)
   }
 
   stops
@@ -108,7 +108,7 @@ fn Moves.restored_stops(self, route: Route, first: Int, end: Int, edit rng: Rng)
 
 // Brings back one old clue, a run of them, or all of them.
 fn Moves.partly_restored_stops(self, route: Route, edit rng: Rng) -> List<PlaceId>? {
-  count = @old_trails[route.team].clues.size
+  count = @old_trails[route.team].envelopes.size
   if count == 0 { return none }
   if count != route.stops.size + 1 { return @restored_stops(route, 0, count, edit rng) }
 
@@ -120,7 +120,7 @@ fn Moves.partly_restored_stops(self, route: Route, edit rng: Rng) -> List<PlaceI
 pub fn Moves.old_routes(self, aim: Int?, edit rng: Rng) -> List<Route> {
   List.filled_by(@hunt.teams.size, team => {
     route = @first_route(team, aim, edit rng)
-    stops = @restored_stops(route, 0, @old_trails[team].clues.size, edit rng) else return route
+    stops = @restored_stops(route, 0, @old_trails[team].envelopes.size, edit rng) else return route
     Route(@hunt, team, stops)
   })
 }
