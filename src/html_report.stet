@@ -1,6 +1,7 @@
 // The printout as a web page, with slips in large type that aren't split between sheets.
 import markup
 import ./printout { Printout, Slip, Step, Task, Timetable, Walk, times_note }
+import ./riddle { join_lines }
 
 const style: Html = embed "style.html"
 
@@ -28,7 +29,7 @@ fn trail_table(timetable: Timetable) -> Html {
 
 fn task_item(task: Task) -> Html {
   lines = task.riddle else return "<li>{task.text}</li>\n"
-  "<li>{task.text}: <i>{lines.join(" / ")}</i></li>\n"
+  "<li>{task.text}: <i>{join_lines(lines)}</i></li>\n"
 }
 
 fn step_item(step: Step) -> Html {

@@ -1,6 +1,6 @@
 // All that the parents have said about a hunt.
 import ./grounds { Grounds, PlaceId, Seconds }
-import ./spelling { wording }
+import ./riddle { wording }
 import ./times { stopwatch }
 
 // A higher level is harder to read. The scale is the parents' own.

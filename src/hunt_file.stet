@@ -2,7 +2,8 @@
 import ./grounds { Grounds, PlaceId, Seconds, Walk }
 import ./hunt { Hunt, Level, Pace, Place, Riddle, Team }
 import ./outline { Entry, Mistake, Section, allow_only, single }
-import ./spelling { name_key, wording, wording_if_spaced_out }
+import ./riddle { Answers, split_lines, wording }
+import ./spelling { name_key }
 import ./times
 
 const top_keys: List<Text> = [
@@ -99,11 +100,11 @@ type Survey {
   places: List<Place> = [],
   walks: Map<(PlaceId, PlaceId), Walk> = Map(),
   sight_lines: List<(PlaceId, PlaceId)> = [],
-  answers: Map<Text, PlaceId> = Map(),  // by each riddle's wordings
+  answers: Answers,
 }
   // Every riddle so far is on record, so a second place can't be given it.
   claim every id, place in @places {
-    every riddle in place.riddles { @answers.get(wording(riddle.lines)) == id }
+    every riddle in place.riddles { @answers.by_wording.get(wording(riddle.lines)) == id }
   }
 
   claim all_riddles_say_something(@places)
@@ -126,20 +127,22 @@ fn Survey.add_walk(edit self, from: PlaceId, entry: Entry, name: Str) {
   }
 }
 
-fn Survey.add_answer(edit self, here: PlaceId, entry: Entry, words: Text) {
-  answer = @answers.get_or_insert(words, here)
-  if answer != here {
-    fail entry.mistake("{@places[answer].name} has this riddle too, so it would lead two ways")
-  }
-}
-
 fn Survey.read_riddle(edit self, here: PlaceId, entry: Entry, level: Str) -> Riddle {
-  lines = entry.riddle_lines()
-  words = wording(lines)
-  if words.is_empty() { fail entry.mistake("this riddle has no words") }
+  claim if succeeds {
+    wording(result.lines) returns _ and not wording(result.lines).is_empty()
+  }
 
-  @add_answer(here, entry, wording_if_spaced_out(lines))
-  @add_answer(here, entry, words)
+  claim if succeeds { @answers.by_wording.get(wording(result.lines)) == here }
+  claim every words, answer in old @answers.by_wording { @answers.by_wording.get(words) == answer }
+
+  lines = split_lines(entry.value)
+  @answers.add(lines, here) catch e {
+    fail entry.mistake(match e {
+      :no_words => "this riddle has no words"
+      :copy_of(other) => "{@places[other].name} has this riddle too, so it would lead two ways"
+    })
+  }
+
   Riddle { level: read_level(entry, level), lines }
 }
 
@@ -189,7 +192,7 @@ pub fn read(text: Str) -> Hunt {
   file = outline.read(text)
   allow_only(file.top, top_keys.map(key => key[..]), "The top of the file")
 
-  var survey = Survey { names: Names(file.places) }
+  var survey = Survey { names: Names(file.places), answers: Answers() }
   for at, section in file.places {
     invariant survey.places.size == at
     invariant every id in 0..at { survey.places[id].name == file.places[id].heading.value }

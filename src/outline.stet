@@ -15,29 +15,6 @@ pub data Outline { top: List<Entry> = [], teams: List<Section> = [], places: Lis
 
 pub fn Entry.mistake(self, message: Str) -> Mistake { Mistake { line: @line, message } }
 
-// Whether a slash between these is that of a sum, as in "6 / 2".
-fn is_division(before: Str, after: Str) -> Bool {
-  before.chars.last() is some(last)
-    and after.chars.first() is some(first)
-    and unicode.is_digit(last)
-    and unicode.is_digit(first)
-}
-
-// The value, as the lines of a riddle.
-pub fn Entry.riddle_lines(self) -> List<Text> {
-  var lines = List<Text>()
-  pieces = @value.split_text(" / ")
-  for at, piece in pieces {
-    if at > 0 and is_division(pieces[at - 1], piece) {
-      lines[lines.size - 1] += " / {piece}"
-    } else {
-      lines.push(piece)
-    }
-  }
-
-  lines
-}
-
 fn squeeze_spaces(text: Str) -> Text { unicode.words(text).join(" ") }
 
 // An editor may show what follows one of these as a line of its own.

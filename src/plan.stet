@@ -2,7 +2,7 @@
 // so a slip in the search can't reach the party.
 import ./grounds { PlaceId, are_in_sight, may_pass }
 import ./hunt { Hunt, Riddle, listed_extra }
-import ./spelling { wording }
+import ./riddle { wording }
 import ./trail {
   Leg, Trail, has_right_riddle, has_stops, have_one_timetable, is_timed, is_unbroken,
   stops_fix_the_timetable, uses_kept,

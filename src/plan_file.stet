@@ -2,6 +2,7 @@
 import ./hunt { Hunt }
 import ./outline { Entry, Mistake, single }
 import ./plan { Plan }
+import ./riddle { join_lines, split_lines }
 import ./spelling { name_key }
 
 pub data SavedClue { answer: Text, riddle: List<Text> }
@@ -20,7 +21,7 @@ pub fn write(made: Plan) -> Text {
   for trail in made.trails {
     text += "team: {trail.team.name}\n"
     for leg in trail.legs {
-      text += "  to {hunt.name(leg.to)}: {leg.riddle.lines.join(" / ")}\n"
+      text += "  to {hunt.name(leg.to)}: {join_lines(leg.riddle.lines)}\n"
     }
   }
 
@@ -41,7 +42,7 @@ fn SavedTrail.add_clue(edit self, entry: Entry, answer: Str) {
     fail entry.mistake("the trail of {@team_on_labels} already goes to {answer}")
   }
 
-  @clues.push(SavedClue { answer, riddle: entry.riddle_lines() })
+  @clues.push(SavedClue { answer, riddle: split_lines(entry.value) })
 }
 
 // `hunt` is only used to spell the names. Its teams and places needn't be the saved ones.
