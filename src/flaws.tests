@@ -1,6 +1,6 @@
 import ./grounds { Grounds }
 import ./plan
-import ./samples { cellar, pond, shed, swing, yard, yard_with }
+import ./samples { cellar, pond, shed, swing, usual_stops, yard, yard_with }
 
 fn described(hunt: Hunt, stops: [List<PlaceId>]) -> List<Text> {
   find_all(hunt, stops).map(flaw => flaw.describe(hunt))
@@ -15,9 +15,8 @@ test "teams that meet" {
 
 test "teams meet if one comes a second before the gap has passed" {
   // Red leaves the swing at 130, and Blue gets there at 150.
-  stops: List<List<PlaceId>> = [[swing, shed], [pond, swing]]
-  expect described(yard_with("gap: 10s", "gap: 20s"), stops) == []
-  expect described(yard_with("gap: 10s", "gap: 21s"), stops)
+  expect described(yard_with("gap: 10s", "gap: 20s"), usual_stops) == []
+  expect described(yard_with("gap: 10s", "gap: 21s"), usual_stops)
     == ["Red and Blue would meet at Swing."]
 }
 
@@ -44,7 +43,7 @@ test "a start in sight of the cake isn't held against any trail" {
 test "teams in sight of each other, but only while both are there" {
   expect described(yard(), [[shed], [pond]])
     == ["Red and Blue can see each other at 1:20, from Shed and Pond."]
-  expect described(yard(), [[swing, shed], [pond, swing]]) == []
+  expect described(yard(), usual_stops) == []
 }
 
 test "teams aren't in sight of each other if one arrives as the other leaves" {

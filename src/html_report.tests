@@ -1,11 +1,8 @@
 import ./hunt { Hunt }
-import ./plan
 import ./plan_file
-import ./samples { pond, shed, swing, yard, yard_with }
+import ./samples { shed, usual_plan, yard, yard_with }
 
-fn page(hunt: Hunt) -> Text {
-  render(printout.for_plan(plan.make(hunt, [[swing, shed], [pond, swing]])))
-}
+fn page(hunt: Hunt) -> Text { render(printout.for_plan(usual_plan(hunt))) }
 
 test "the page has the warnings, the trails, the walk and the slips" {
   text = page(yard())
@@ -120,7 +117,7 @@ test "what the parents write is shown as text, and never as markup" {
 
 // The page for the yard's usual trails, when the saved plan had `saved_text` in place of `text`.
 fn repair_page(text: Str, saved_text: Str) -> Text {
-  made = plan.make(yard(), [[swing, shed], [pond, swing]])
+  made = usual_plan()
   saved = plan_file.read(plan_file.write(made).replace(text, saved_text), made.hunt)
   render(printout.for_repair(made, saved))
 }

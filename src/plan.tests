@@ -1,8 +1,8 @@
 import ./hunt_file
-import ./samples { cake, cellar, door, pond, shed, swing, window, yard, yard_with }
+import ./samples { cake, cellar, door, pond, shed, swing, usual_stops, window, yard, yard_with }
 
 test "trails that keep every rule make a plan" {
-  plan = make(yard(), [[swing, shed], [pond, swing]])
+  plan = make(yard(), usual_stops)
   expect plan.trails.map(each => each.finish()) == [230, 230]
 }
 
@@ -16,7 +16,7 @@ test "a riddle that's kept isn't swapped for a harder one, unless it breaks a ru
   [easy, right, too_hard] = hunt.places[swing].riddles else panic("the swing has three")
   elsewhere = hunt.places[shed].riddles[0]
   for (kept, expected) in [(easy, easy), (too_hard, right), (elsewhere, right)] {
-    plan = make(hunt, [[swing, shed], [pond, swing]], [[], [none, kept, none]])
+    plan = make(hunt, usual_stops, [[], [none, kept, none]])
     expect plan.trails[1].legs[1].riddle == expected
   }
 }
@@ -46,14 +46,14 @@ test "a stop in sight of the cake is refused, and so is one behind it" {
 
 test "a stop can be used again once the gap has passed, and not a second sooner" {
   // Red leaves the swing at 130, and Blue gets there at 150.
-  _ = make(yard_with("gap: 10s", "gap: 20s"), [[swing, shed], [pond, swing]])
-  expect make(yard_with("gap: 10s", "gap: 21s"), [[swing, shed], [pond, swing]]) fails :shares_stop
+  _ = make(yard_with("gap: 10s", "gap: 20s"), usual_stops)
+  expect make(yard_with("gap: 10s", "gap: 21s"), usual_stops) fails :shares_stop
   expect make(yard(), [[swing], [swing]]) fails :shares_stop
 }
 
 test "a team holds a slow stop for its extra time too, and the gap comes after that" {
   // Red would leave the swing at 130, and Blue gets there at 150. Either team may be listed first.
-  var hunt = yard(), stops: List<List<PlaceId>> = [[swing, shed], [pond, swing]]
+  var hunt = yard(), stops = usual_stops
   if each(false, true) {
     hunt.teams.reverse()
     stops.reverse()

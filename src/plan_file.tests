@@ -1,6 +1,5 @@
 import ./hunt_file
-import ./plan
-import ./samples { pond, shed, swing, yard, yard_file }
+import ./samples { usual_plan, yard, yard_file }
 
 const yard_plan = """
   cake: Cake
@@ -19,9 +18,7 @@ fn read_with(old_text: Str, new_text: Str) -> SavedPlan {
   read(yard_plan.replace(old_text, new_text), yard())
 }
 
-test "a plan is written with each team's clues in order" {
-  expect write(plan.make(yard(), [[swing, shed], [pond, swing]])) == yard_plan
-}
+test "a plan is written with each team's clues in order" { expect write(usual_plan()) == yard_plan }
 
 // These are the pieces of names and riddles that could be taken for part of the format.
 const awkward: List<Text> = [
@@ -52,7 +49,7 @@ test "a saved plan is read back, whatever its names and riddles" (
       .replace("Shed", (awkward_text(place) + "S" + awkward_text(place)).replace(":", ""))
       .replace("Blow and wish", awkward_text(riddle) + "B" + awkward_text(riddle))
   )
-  made = plan.make(hunt, [[swing, shed], [pond, swing]])
+  made = usual_plan(hunt)
   saved = read(write(made), hunt)
   expect saved.cake == "Cake"
   expect saved.trails == made.trails.map(trail => SavedTrail {

@@ -1,11 +1,9 @@
 import ./hunt_file
 import ./plan
 import ./plan_file
-import ./samples { pond, shed, swing, yard, yard_file }
+import ./samples { usual_plan, yard, yard_file }
 
-fn yard_plan(hunt: Hunt = yard()) -> Plan { plan.make(hunt, [[swing, shed], [pond, swing]]) }
-
-fn saved_yard() -> Text { plan_file.write(yard_plan()) }
+fn saved_yard() -> Text { plan_file.write(usual_plan()) }
 
 fn repair(made: Plan, saved: Str) -> Repair { walk(made, plan_file.read(saved, made.hunt)) }
 
@@ -20,19 +18,19 @@ fn steps(made: Plan, saved: Str) -> List<Text> {
 
 test "with the same trails there's nothing to do, wherever they start" {
   file = yard_file.replace("start: Door", each("start: Door", "start: Porch"))
-  made = yard_plan(hunt_file.read(file + "\nplace: Porch\nwalk to Door: 5s"))
+  made = usual_plan(hunt_file.read(file + "\nplace: Porch\nwalk to Door: 5s"))
   expect repair(made, saved_yard()) == Repair { to_leave: 6, old_cake: "Cake", visits: [] }
 }
 
 test "the first walk is timed from the start, even with nothing to do there" {
-  expect steps(yard_plan(), saved_yard().replace("Shed: Tools", "Shed: Spades"))
+  expect steps(usual_plan(), saved_yard().replace("Shed: Tools", "Shed: Spades"))
     == ["Swing, under the seat (walk 0:10):", "- Red, clue 2 of 3", "+ Red, clue 2 of 3"]
 }
 
 test "old labels are in the saved plan's order of teams, and new ones in the hunt's" {
   saved =
     "cake: Cake\nteam: BLUE\nto Cake: Blow\nteam: Gold\nto Cake: Blow\nteam: red\nto Cake: Blow"
-  expect steps(yard_plan(), saved)[..6] == [
+  expect steps(usual_plan(), saved)[..6] == [
     "Door (the start):",
     "- BLUE, clue 1 of 1",
     "- Gold, clue 1 of 1",
@@ -46,7 +44,7 @@ test "the cake's place comes after the others, and then those that are no longer
   saved = saved_yard().replace("cake: Cake", "cake: Attic").replace("to Cake", "to Attic")
     + "team: Gold\nto Zoo: A\nto Cake: B\nto Barn: C\nto Cellar: D\nto Attic: E\n"
     + "team: Pink\nto Moat: A\nto zoo: B\nto Door: C\nto Attic: D\n"
-  done = repair(yard_plan(), saved)
+  done = repair(usual_plan(), saved)
   expect done.visits.map(visit => visit.directions) == [
     "Door (the start):",
     "Swing, under the seat (walk 0:10):",
@@ -65,6 +63,6 @@ test "the cake's place comes after the others, and then those that are no longer
 
 test "a cake whose place is only spelled differently isn't moved" {
   hunt = hunt_file.read(yard_file.replace("Cake", "CAKE"))
-  expect repair(yard_plan(hunt), saved_yard()).instructions(hunt)
+  expect repair(usual_plan(hunt), saved_yard()).instructions(hunt)
     == ["Envelopes to leave: 6. To take out: 0. To add: 0."]
 }

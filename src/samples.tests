@@ -2,7 +2,7 @@
 import ./grounds { PlaceId }
 import ./hunt { Hunt }
 import ./hunt_file
-import ./plan
+import ./plan { Plan }
 
 pub const door = 0
 pub const swing = 1
@@ -63,6 +63,12 @@ pub fn yard() -> Hunt { hunt_file.read(yard_file) }
 pub fn yard_with(old_line: Str, new_line: Str) -> Hunt {
   hunt_file.read(yard_file.replace(old_line, new_line))
 }
+
+// Red goes by the swing and the shed, and Blue by the pond and the swing. In the yard as it's
+// given, both finish at 230 seconds.
+pub const usual_stops: List<List<PlaceId>> = [[swing, shed], [pond, swing]]
+
+pub fn usual_plan(hunt: Hunt = yard()) -> Plan { plan.make(hunt, usual_stops) }
 
 pub const garden_file: Str = embed "../examples/garden.txt"
 

@@ -1,10 +1,10 @@
 import ./grounds { Walk }
 import ./plan
-import ./samples { door, garden, pond, shed, swing, yard, yard_with }
+import ./samples { door, garden, pond, shed, swing, usual_plan, yard_with }
 import ./search
 
 test "the walk goes from the start to the cake, with each place's envelopes" {
-  setup = walk(plan.make(yard(), [[swing, shed], [pond, swing]]))
+  setup = walk(usual_plan())
   expect setup.stations.map(station => station.place) == [door, swing, shed, pond]
   expect setup.stations.map(station => station.envelopes.map(each => "{each.team} {each.number}"))
     == [["Red 1", "Blue 1"], ["Red 2", "Blue 3"], ["Red 3"], ["Blue 2"]]
@@ -13,7 +13,7 @@ test "the walk goes from the start to the cake, with each place's envelopes" {
 
 test "the walk goes round the way that ends nearer the cake" {
   hunt = yard_with("walk to Swing: 20s", "walk to Swing: 15s")
-  setup = walk(plan.make(hunt, [[swing, shed], [pond, swing]]))
+  setup = walk(usual_plan(hunt))
   expect setup.stations.map(station => station.place) == [door, pond, shed, swing]
 }
 

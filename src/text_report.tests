@@ -1,11 +1,9 @@
 import ./plan { Plan }
 import ./plan_file
-import ./samples { pond, shed, swing, yard }
-
-fn yard_plan() -> Plan { plan.make(yard(), [[swing, shed], [pond, swing]]) }
+import ./samples { usual_plan }
 
 test "the printout begins with the warnings and the trails" {
-  expect render(printout.for_plan(yard_plan())).starts_with("""
+  expect render(printout.for_plan(usual_plan())).starts_with("""
     Yard
     ====
 
@@ -44,7 +42,7 @@ test "wrapping loses no word, however long the text or the word" (sizes: List<Wo
 }
 
 test "the setup walk says what goes in every envelope" {
-  expect walk_section(printout.for_plan(yard_plan()).walk) == """
+  expect walk_section(printout.for_plan(usual_plan()).walk) == """
 
     Setup walk
     ----------
@@ -79,7 +77,7 @@ test "the setup walk says what goes in every envelope" {
 }
 
 test "the slips are in the order of the walk, and don't give their answers" {
-  slips = slips_section(printout.for_plan(yard_plan()).slips).split_text("- ".repeat(38) + "-\n")
+  slips = slips_section(printout.for_plan(usual_plan()).slips).split_text("- ".repeat(38) + "-\n")
   expect slips[1..] == [
     "  Red, clue 1 of 3\n\n      Up I go,\n      down I go\n\n  (hand out at the start)\n",
     "  Blue, clue 1 of 3\n\n      Frogs call me home\n\n  (hand out at the start)\n",
@@ -96,20 +94,20 @@ fn repair_printout(made: Plan, saved: Str) -> Text {
 }
 
 test "a repair with nothing to do ends with its counts, and has no slips" {
-  made = yard_plan()
+  made = usual_plan()
   expect repair_printout(made, plan_file.write(made))
     == render(printout.for_plan(made)).cut_text("Setup walk").0
       + "Repair walk\n-----------\nEnvelopes to leave: 6. To take out: 0. To add: 0.\n"
 }
 
 test "a repair's length warning stops after its first sentence" {
-  made = plan.make(samples.yard_with("length: 4m", "length: 9m"), [[swing, shed], [pond, swing]])
+  made = usual_plan(samples.yard_with("length: 4m", "length: 9m"))
   expect repair_printout(made, plan_file.write(made))
     .contains("\n- You asked for 9:00, but a team finishes at 3:50.\n- Window")
 }
 
 test "a repair says what to take out and add, and has only the new slips" {
-  made = yard_plan()
+  made = usual_plan()
   saved = plan_file.write(made).replace("to Swing: Up", "to Oak: Up")
   cut_line = "- ".repeat(38) + "-"
   expect repair_printout(made, saved).cut_text("Repair walk\n-----------\n").1 == """

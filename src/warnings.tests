@@ -1,7 +1,7 @@
 import ./grounds { Grounds }
 import ./hunt { Hunt }
 import ./hunt_file
-import ./samples { all_orders, garden, is_plan, pond, shed, swing, yard, yard_with }
+import ./samples { all_orders, garden, is_plan, pond, shed, swing, usual_plan, yard, yard_with }
 import ./search
 
 test "places that can't be used are named, with the reason" {
@@ -80,10 +80,7 @@ fn about_the_length(made: Plan) -> Text? {
 
 // Both teams finish at 230 seconds.
 fn warning_for(length: Str) -> Text? {
-  about_the_length(plan.make(yard_with("length: 4m", "length: {length}"), [
-    [swing, shed],
-    [pond, swing],
-  ]))
+  about_the_length(usual_plan(yard_with("length: 4m", "length: {length}")))
 }
 
 test "a hunt that's more than a tenth short or long has a warning" {
@@ -168,6 +165,6 @@ test "any hunt that's too short suggests another seed, and no other hunt does" (
   hunt.length = length
 
   // Both teams finish at 230 seconds, which is more than a tenth short of 256.
-  lines = for_plan(plan.make(hunt, [[swing, shed], [pond, swing]]))
+  lines = for_plan(usual_plan(hunt))
   expect lines.any(line => line.contains("--seed")) == (length >= 256)
 }
