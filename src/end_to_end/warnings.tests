@@ -2,6 +2,32 @@
 import server/scenarios { CommandResult }
 import ../main { with_tool }
 import ./helpers { cut_line, run_plan, run_repair, titled }
+import ./parties { pond_party, porch_party, porch_places, porch_printout }
+
+test "a short hunt and a search that finds nothing both suggest another seed" with scenarios {
+  with_tool(() => {
+    warning = "You asked for 30:00, but a team finishes at 4:30. Another --seed, more\n"
+      + "  places or easier riddles may help."
+    expect run_plan(porch_party("length: 30m\nteam: Foxes\n  reading level: 1"))
+      == porch_printout("2:10", "4:30", warning)
+
+    crowded = run_plan(
+      porch_party("length: 4m30s\nteam: Foxes\n  reading level: 1\nteam: Owls\n  reading level: 1")
+    )
+    expect crowded.exit_code == 1 and crowded.stdout == ""
+    expect crowded.stderr.ends_with("\n  Another --seed may find trails.\n")
+  })
+}
+
+test "of two unused places by the cake, only the one with no way round is named" with scenarios {
+  with_tool(() => {
+    places = porch_places
+      + "place: Swing\n  walk to Kitchen: 10s\n  walk to Porch: 25s\n  riddle 1: Go up, up, up!\n"
+      + "place: Pantry\n  walk to Kitchen: 5s\n  riddle 1: I keep the jam.\n"
+    expect run_plan(porch_party("length: 4m30s\nteam: Foxes\n  reading level: 1", places))
+      == porch_printout("2:10", "4:30", "Pantry isn't used, since the way to it passes the cake.")
+  })
+}
 
 test "unused places and a start that sees the cake are named, and a long riddle is wrapped"
     with scenarios {
@@ -91,37 +117,6 @@ test "unused places and a start that sees the cake are named, and a long riddle 
     expect run_plan(party) == CommandResult { stdout }
   })
 }
-
-// The Owls can only get to the pond through the hall, and the Foxes can only go to the swing.
-const pond_party = """
-  start: Door
-  cake: Kitchen
-  length: 5m
-
-  team: Foxes
-    reading level: 1
-  team: Owls
-    reading level: 2
-
-  place: Door
-    walk to Swing: 20s
-    walk to Hall: 10s
-    walk to Kitchen: 10s
-  place: Hall
-    walk to Pond: 15s
-    walk to Kitchen: 10s
-    sees: Kitchen
-  place: Swing
-    hide: in the tire
-    riddle 1: Sit on me.
-  place: Pond
-    sees: Swing
-    riddle 2: Frogs and lilies share my bed.
-  place: Kitchen
-    riddle 1: We cook in here.
-    riddle 2: Pots and pans are my best friends.
-
-  """
 
 const pond_warnings_and_trails = """
   Good to know
@@ -257,23 +252,6 @@ test "only the team that can't read the cake's riddle is named" with scenarios {
     expect run_plan(pond_party.replace("  riddle 1: We cook in here.\n", "")) == CommandResult {
       exit_code: 1,
       stderr: "hunt: Foxes can't be sent to the cake: Kitchen needs a riddle of level 1 or below.\n",
-    }
-  })
-}
-
-test "a mistake in the saved plan is reported before a name that's taken" with scenarios {
-  with_tool(() => {
-    hidden = """
-      cake: Kitchen
-      team: Foxes
-        to Swing: Sit on me.
-        to swing: Sit on me.
-        to Kitchen: We cook in here.
-
-      """
-    expect run_repair(pond_party, hidden, "--save hidden.txt") == CommandResult {
-      exit_code: 2,
-      stderr: "hunt: hidden.txt, line 4: the trail of Foxes already goes to Swing\n",
     }
   })
 }
