@@ -1,9 +1,10 @@
 #!/usr/bin/env python3
-"""Tries gardens with slow stops, by the checks in play.py and repair.py."""
+"""Tries gardens with slow stops, by the checks in playing.py and repairing.py."""
 import random
 
-from play import CAKE, START, Garden, play
-from repair import edit_each_place_of_the_example, keep_repairing, move_the_cake, move_the_start
+from garden import CAKE, START, Garden, move_the_cake, move_the_start
+from playing import play
+from repairing import edit_each_place_of_the_example, keep_repairing
 
 
 def slow_garden(seed, slow_stops, longest):

@@ -2,9 +2,10 @@
 """Plans for a crowd on a lawn where every hiding place is in sight of every other."""
 import itertools
 
-from play import CAKE, START, Garden, follow_clues, hide_slips, run
+from garden import CAKE, START, Garden
+from playing import follow_clues, hide_slips
 from printout import read_text
-from repair import seconds_used
+from program import run, seconds_used
 
 lawn = Garden(0, places=32, teams=30)
 lawn.teams = {name: (1, "normal", 120) for name in lawn.teams}
