@@ -66,7 +66,7 @@
 
 ### Printing, saving and repairing
 - The slips are printed in the order of the setup walk or the repair walk. Each names where it's
-  hidden, and never its answer.
+  hidden, and never its answer. The setup walk doesn't show the start's `hide`.
 - A name that's taken is refused for `--save` before the search, so that exits with 2 even if there
   are no trails. The plan is saved before it's printed: nothing is printed if it can't be saved, and it
   stays saved if the printout is lost.
@@ -74,8 +74,7 @@
   straight to the cake is read, and is then replaced, since it has no stop.
 - A repair uses any trails that it finds, even where `plan` finds none. It only fails, in `plan`'s
   words, if neither search finds any.
-- A first clue is taken out at the start, even if the start has moved. Neither walk shows the start's
-  `hide`.
+- A first clue is taken out at the start, even if the start has moved.
 - Of the places that the hunt file still has, the cake's is last on the repair walk. Moving the cake
   doesn't by itself put a place on the walk.
 - A repair spells names as the hunt file does, or else as the saved plan first does. The label of an
