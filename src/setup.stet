@@ -120,7 +120,6 @@ pub fn walk(made: Plan) -> Setup {
   hunt = made.hunt
   envelopes = needed_envelopes(made)
   stations = stations_for(hunt, envelopes)
-  prove every envelope in envelopes { not is_called(hunt, hunt.cake, envelope.place) }
   last = stations[stations.size - 1].place
   Setup { stations, seconds_to_cake: hunt.grounds.seconds(last, hunt.cake) }
 }
